@@ -1,0 +1,113 @@
+// One plant, and what an hour does to it.
+import ./air { Air }
+import ./carbon { Carbon, Harvest, carbon_per_sugar }
+import ./kinds { Kind }
+import ./pores { Pores }
+import ./record { Growth, Week }
+import ./water { Water }
+
+// A rosette flowers once it has had this many plump weeks.
+pub const weeks_to_flower = 8
+
+// What happened in one hour, and how it left the plant.
+pub data Reading {
+  air: Air,
+  pores: Pores,
+  stored: Int,
+  harvest: Harvest,
+  glare: Int,
+  water_lost: Int,
+  acid: Int,
+  loose: Int,
+  reserve: Int,
+}
+
+pub fn Reading.breathed(self) -> Int { @stored + @harvest.from_air }
+
+pub type Plant {
+  pub readonly carbon: Carbon,
+  pub readonly water: Water,
+  pub readonly this_week: Week = Week {},
+  pub readonly past_weeks: List<Week> = [],
+}
+  // The weeks in the record add up to just the sugar that the plant has made.
+  claim @past_weeks.sum(week => week.sugar) + @this_week.sugar == @carbon.sugar
+
+pub fn Plant.new(kind: Kind) -> Plant {
+  Plant { carbon: Carbon(kind), water: Water { soil: 0, reserve: 450 } }
+}
+
+pub fn Plant.kind(self) -> Kind { @carbon.kind }
+
+pub fn Plant.growths(self) -> List<Growth> { @past_weeks.map(week => week.growth(@kind())) }
+pub fn Plant.plump_weeks(self) -> Int { @growths().count(growth => growth == :plump) }
+pub fn Plant.is_flowering(self) -> Bool { @plump_weeks() >= weeks_to_flower }
+
+pub fn Plant.pour(edit self) { @water.pour() }
+
+pub fn Plant.live_hour(edit self, air: Air) -> Reading {
+  claim result.pores == pores.decide(old @kind(), old @water.reserve, air)
+
+  // Carbon comes in only through open pores, and no faster than the air offers it.
+  claim @carbon.breathed == old @carbon.breathed + result.breathed()
+  claim 0 <= result.breathed() <= (if result.pores.is_open { air.carbon } else { 0 })
+
+  // The store only fills in the dark, and only empties, into sugar, in the light.
+  claim if air.light == 0 {
+    @carbon.acid >= old @carbon.acid and @carbon.sugar == old @carbon.sugar
+  }
+
+  claim if air.light > 0 { @carbon.acid <= old @carbon.acid }
+
+  // The reading, which is what the page draws, tells the truth.
+  claim result.acid == @carbon.acid and result.loose == @carbon.loose
+  claim result.reserve == @water.reserve and result.air == air
+  claim result.harvest.sugar == @carbon.sugar - old @carbon.sugar
+  claim @past_weeks == old @past_weeks and @kind() == old @kind()
+
+  choice = pores.decide(@kind(), @water.reserve, air)
+  stored = @carbon.store(if choice == :night_breathing { air.carbon } else { 0 })
+  harvest = @carbon.make_sugar(air.light, if choice == :day_breathing { air.carbon } else { 0 })
+  unused_light = air.light - harvest.from_store - harvest.from_air
+  water_lost = pores.water_lost(choice, air)
+  @water.pass_hour(water_lost)
+
+  reading = Reading {
+    air,
+    pores: choice,
+    stored,
+    harvest,
+    glare: max(unused_light - @carbon.kind.hardiness, 0),
+    water_lost,
+    acid: @carbon.acid,
+    loose: @carbon.loose,
+    reserve: @water.reserve,
+  }
+
+  tally(edit @this_week, reading, @water.is_sodden())
+  reading
+}
+
+fn tally(edit week: Week, reading: Reading, is_sodden: Bool) {
+  week.sugar += reading.harvest.sugar
+  week.night_carbon += reading.stored
+  week.day_carbon += reading.harvest.from_air
+  week.glare += reading.glare
+  if is_sodden { week.sodden_hours += 1 }
+  match reading.pores {
+    :too_thirsty => week.thirsty_hours += 1
+    :too_cold => week.cold_hours += 1
+    :too_dry => week.dry_hours += 1
+    else => {}
+  }
+}
+
+pub fn Plant.end_day(edit self) {
+  if @carbon.acid >= carbon_per_sugar { @this_week.dim_days += 1 }
+}
+
+pub fn Plant.end_week(edit self) {
+  claim @past_weeks == old @past_weeks + [old @this_week]
+
+  @past_weeks.push(replace(edit @this_week, Week {}))
+}

@@ -1,0 +1,44 @@
+// What a week was like for a plant, and the kind of leaves that it grows because of that.
+import ./kinds { Kind }
+
+pub table Growth | title: Str {
+  plump          | "Plump"
+  stunted        | "Stunted"
+  scorched       | "Scorched"
+  floppy         | "Floppy"
+  soggy          | "Soggy"
+  parched        | "Parched"
+}
+
+pub data Week {
+  sugar: Int = 0,
+  night_carbon: Int = 0,
+  day_carbon: Int = 0,
+  // Light that found no carbon to work on, beyond what the leaf can bear.
+  glare: Int = 0,
+  thirsty_hours: Int = 0,
+  sodden_hours: Int = 0,
+  // Hours when the plant would have breathed, but the air was too cold or too dry.
+  cold_hours: Int = 0,
+  dry_hours: Int = 0,
+  // Days that ended with a sugar's worth of acid still in the store.
+  dim_days: Int = 0,
+}
+
+pub const parching_hours = 36
+pub const rotting_hours = 100
+pub const scorching_glare = 40
+
+// A week can go wrong in several ways. The leaves show the cause that comes first, since thirst,
+// for one, also leads to glare and to too little sugar.
+pub fn Week.growth(self, kind: Kind) -> Growth {
+  spec is_well_watered = @thirsty_hours < 36 and @sodden_hours < 100
+  spec is_firm = @day_carbon == 0 or 3 * @day_carbon < @day_carbon + @night_carbon
+  claim (result == :plump) == (is_well_watered and is_firm and @glare < 40 and @sugar >= kind.goal)
+
+  if @thirsty_hours >= parching_hours { return :parched }
+  if @day_carbon != 0 and 2 * @day_carbon >= @night_carbon { return :floppy }
+  if @sodden_hours >= rotting_hours { return :soggy }
+  if @glare >= scorching_glare { return :scorched }
+  if @sugar < kind.goal { :stunted } else { :plump }
+}
