@@ -6,7 +6,7 @@
 // - goal is the sugar that it needs in a week to grow plump leaves.
 pub table Kind | title: Str | capacity: Int | plenty: Int? | hardiness: Int | goal: Int {
   moonjar      | "Moonjar"  | 72            | none         | 5              | 49
-  turncoat     | "Turncoat" | 48            | 800          | 4              | 38
+  turncoat     | "Turncoat" | 48            | 750          | 4              | 38
   tippler      | "Tippler"  | 36            | 650          | 4              | 28
   thimble      | "Thimble"  | 24            | none         | 3              | 22
 }

@@ -7,7 +7,7 @@ import ./record { Growth, Week }
 import ./water { Water }
 
 // A rosette flowers once it has had this many plump weeks.
-pub const weeks_to_flower = 8
+pub const weeks_to_flower = 9
 
 // What happened in one hour, and how it left the plant.
 pub data Reading {

@@ -5,9 +5,7 @@ pub const full_pot = 600
 pub const canful = 400
 
 // Roots suffer for as long as the soil holds this many drops.
-pub const sodden = 250
-
-const evaporation = 2
+pub const sodden = 200
 
 pub type Soil = Int where 0 <= it <= full_pot
 
@@ -26,7 +24,8 @@ pub fn Water.pass_hour(edit self, lost: Size) {
   @reserve = max(@reserve - lost, 0)
   drawn = min(@soil, (full_reserve - @reserve) / 50)
   @reserve += drawn
-  @soil = max(@soil - drawn - evaporation, 0)
+  evaporated = 1 + @soil / 100
+  @soil = max(@soil - drawn - evaporated, 0)
 }
 
 test "a second canful overflows the pot" {
@@ -40,7 +39,7 @@ test "a second canful overflows the pot" {
 test "roots refill the leaves until the soil is dry" {
   var water = Water { soil: 15, reserve: 504 }
   water.pass_hour(4)
-  expect water == Water { soil: 3, reserve: 510 }
+  expect water == Water { soil: 4, reserve: 510 }
   water.pass_hour(4)
-  expect water == Water { soil: 0, reserve: 509 }
+  expect water == Water { soil: 0, reserve: 510 }
 }

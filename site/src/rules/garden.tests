@@ -1,0 +1,122 @@
+import ./air { Shade }
+import ./pot { Watering }
+import ./record { Growth }
+
+fn steady_season(vent: Vent, care: Care) -> Garden {
+  var garden = Garden(first_forecast)
+  garden.vent = vent
+  for kind in Kind.all { garden.set_care(kind, care) }
+  garden.skip_to_next(hours_a_season)
+  garden
+}
+
+// How a week would go for one plant. A plump week is best, and then a middling reserve.
+fn rating(garden: Garden, kind: Kind, care: Care) -> Int {
+  var trial = copy garden
+  trial.set_care(kind, care)
+  trial.skip_to_next(calendar.hours_a_week)
+  plant = trial.pot(kind).plant
+  1000 * plant.plump_weeks() - (plant.water.reserve - 500).abs()
+}
+
+// Plays a season as a gardener would who tries every choice a week ahead.
+fn tended_season(forecast: Forecast) -> Garden {
+  cares = Watering.all.flat_map(watering => Shade.all.map(shade => Care { watering, shade }))
+  var garden = Garden(forecast)
+  while not garden.is_over() {
+    garden.vent = if garden.weather() == :heatwave {
+      :wide
+    } else if garden.weather() == :windy {
+      :shut
+    } else {
+      :ajar
+    }
+
+    for kind in Kind.all {
+      garden.set_care(kind, cares.max_by(care => rating(garden, kind, care)) else Care {})
+    }
+
+    garden.skip_to_next(calendar.hours_a_week)
+  }
+
+  garden
+}
+
+test "a careful gardener can bring all four into flower" {
+  set_time_limit(120s)
+  garden = tended_season(each(first_forecast, shuffled_forecast(1), shuffled_forecast(2)))
+  expect garden.pots.all(pot => pot.plant.is_flowering())
+}
+
+test "no one routine suits all four" {
+  for vent in Vent.all {
+    for watering in Watering.all {
+      for shade in Shade.all {
+        garden = steady_season(vent, Care { watering, shade })
+        expect garden.pots.any(pot => not pot.plant.is_flowering())
+      }
+    }
+  }
+}
+
+test "plenty of water makes the switching kinds fast and floppy, and rots the others" {
+  lean = steady_season(:ajar, Care { watering: :weekly })
+  lush = steady_season(:ajar, Care { watering: :often })
+  expect lush.pots.map(pot => pot.plant.growths()[2]) == [Growth.soggy, :floppy, :floppy, :soggy]
+  for kind in [Kind.turncoat, :tippler] {
+    expect lush.pot(kind).plant.carbon.sugar > lean.pot(kind).plant.carbon.sugar * 5 / 4
+  }
+}
+
+test "a plant that's never watered is parched, and recovers once it is" {
+  var garden = Garden(first_forecast)
+  garden.set_care(:moonjar, Care { watering: :none_at_all })
+  for _ in 0..3 { garden.skip_to_next(calendar.hours_a_week) }
+  garden.set_care(:moonjar, Care { watering: :twice_weekly })
+  for _ in 0..2 { garden.skip_to_next(calendar.hours_a_week) }
+
+  // The first week back is rainy, and the leaves spend part of it refilling.
+  expect garden.pot(:moonjar).plant.growths()[1..] == [Growth.parched, :parched, :stunted, :plump]
+}
+
+test "the can comes round at dusk on the nights that were chosen" {
+  for (watering, wanted) in [
+    (Watering.none_at_all, List<Int>()),
+    (:weekly, [0, 168]),
+    (:twice_weekly, [0, 96, 168]),
+    (:often, [0, 48, 96, 144, 168]),
+  ] {
+    var garden = Garden(first_forecast), poured = List<Int>()
+    garden.set_care(:thimble, Care { watering })
+    for hour in 0..170 {
+      soil = garden.pot(:thimble).plant.water.soil
+      garden.pass_hour()
+      if garden.pot(:thimble).plant.water.soil > soil { poured.push(hour) }
+    }
+
+    expect poured == wanted
+  }
+}
+
+test "caring for one plant leaves the others alone" (care: Care) {
+  var fussed = Garden(first_forecast), plain = Garden(first_forecast)
+  fussed.set_care(:turncoat, care)
+  fussed.pour(:turncoat)
+  fussed.skip_to_next(calendar.hours_a_day)
+  plain.skip_to_next(calendar.hours_a_day)
+  for kind in [Kind.moonjar, :tippler, :thimble] { expect fussed.pot(kind) == plain.pot(kind) }
+}
+
+test "nothing changes after the season is over" {
+  ended = steady_season(:ajar, Care {})
+  var later = copy ended
+  later.skip_to_next(calendar.hours_a_week)
+  expect later == ended and ended.week() == 11
+}
+
+test "a shuffled season has the same weeks, and starts mild" (seed: Int) {
+  weeks = shuffled_forecast(seed)
+  expect weeks[0] == :mild
+  expect weeks.sorted_by(weather => Int(weather))
+    == first_forecast.sorted_by(weather => Int(weather))
+}
