@@ -1,0 +1,45 @@
+// The page's state, and everything that changes it.
+import ./rules/air { Vent }
+import ./rules/calendar
+import ./rules/garden { Garden, first_forecast }
+
+// A season opens in the middle of its second night, so that there's already a rhythm to see.
+const opening_hour = 28
+
+pub table Pace | title: Str | hour_takes: Duration {
+  slow         | "Slow"     | 800ms
+  fast         | "Fast"     | 160ms
+}
+
+pub var garden = new_season()
+pub var is_playing = true
+pub var pace = Pace.slow
+
+fn new_season() -> Garden {
+  var season = Garden(first_forecast)
+  season.skip_to_next(opening_hour)
+  season
+}
+
+task keep_time {
+  run while @is_playing
+  restart on @pace
+
+  loop {
+    await sleep(@pace.hour_takes)
+    skip_to_next(1)
+  }
+}
+
+// The clock waits at the end of each week, so that the gardener can plan for the next.
+fn skip_to_next(period: Int) {
+  @garden.skip_to_next(period)
+  if @garden.is_between_weeks() { @is_playing = false }
+}
+
+pub fn skip_to_twilight() { skip_to_next(calendar.hours_a_night) }
+pub fn finish_week() { skip_to_next(calendar.hours_a_week) }
+
+pub fn toggle_playing() { @is_playing = not @is_playing and not @garden.is_over() }
+pub fn set_pace(chosen: Pace) { @pace = chosen }
+pub fn set_vent(vent: Vent) { @garden.vent = vent }
