@@ -12,19 +12,23 @@
   --font-heading: "Iowan Old Style", "Palatino Linotype", Palatino, Georgia, serif;
 }
 
-body { background: #0e1322 }
-
-.page {
+/* The room is always dark, so that the page doesn't flash as the days go by. */
+:root, .page {
+  color-scheme: dark;
   --background: #0e1322;
   --card: #171e33;
   --popover: #222b47;
   --muted: #222b47;
+  --secondary: #222b47;
+  --accent: #2c3657;
   --border: #2c3657;
   --foreground: #eeeadf;
   --muted-foreground: #a7b0c8;
   --primary: #9fdcb4;
   --primary-foreground: #0e1f17;
+}
 
+.page {
   max-width: 92rem;
   margin: 0 auto;
   padding: 0 1.25rem 2rem;
@@ -47,6 +51,10 @@ h1 em { color: var(--carbon) }
   gap: 0.5rem 1.5rem;
   padding: 0.75rem 0;
 }
+
+button:not(.primary, .plain, .ghost, [role="tab"], .segmented *), .segmented { background-color: var(--muted) }
+button:not(.primary, .plain, [role="tab"], :disabled, [aria-pressed="true"]):hover { background-color: var(--accent) }
+.segmented [aria-pressed="true"] { background: #dfe6f7; color: var(--background) }
 
 main { display: grid; grid-template-columns: minmax(0, 7fr) minmax(0, 5fr); gap: 1rem }
 .window { display: grid; gap: 0.5rem; align-content: start }

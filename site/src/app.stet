@@ -5,6 +5,7 @@ import ./rules/air { Vent }
 import ./views/choice { Choice }
 import ./views/clock { Clock }
 import ./views/forecast { Forecast }
+import ./views/rosette { LeafPaints }
 import ./views/sill { Sill }
 
 view Page() {
@@ -27,6 +28,7 @@ view Page() {
         </Choice>
       </section>
     </main>
+    <LeafPaints/>
     <tooltips.Tooltips/>
   </div>
 }

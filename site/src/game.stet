@@ -2,6 +2,7 @@
 import ./rules/air { Vent }
 import ./rules/calendar
 import ./rules/garden { Garden, first_forecast }
+import ./rules/kinds { Kind }
 
 // A season opens in the middle of its second night, so that there's already a rhythm to see.
 const opening_hour = 28
@@ -14,6 +15,7 @@ pub table Pace | title: Str | hour_takes: Duration {
 pub var garden = new_season()
 pub var is_playing = true
 pub var pace = Pace.slow
+pub var selected = Kind.moonjar
 
 fn new_season() -> Garden {
   var season = Garden(first_forecast)
@@ -43,3 +45,4 @@ pub fn finish_week() { skip_to_next(calendar.hours_a_week) }
 pub fn toggle_playing() { @is_playing = not @is_playing and not @garden.is_over() }
 pub fn set_pace(chosen: Pace) { @pace = chosen }
 pub fn set_vent(vent: Vent) { @garden.vent = vent }
+pub fn select(kind: Kind) { @selected = kind }

@@ -4,7 +4,7 @@
 .edge { fill: #9c7950 }
 .dusk { fill: #171c40; transition: opacity var(--hour) linear }
 
-.fanlight { fill: #cfe4ff22; stroke: #9d9aa2; stroke-width: 4; transition: transform 0.5s }
+.fanlight { fill: #cfe4ff22; stroke: color-mix(in srgb, #cfc3a9 var(--daylight), #9a99ab); stroke-width: 4; transition: transform 0.5s }
 .ajar .fanlight { transform: scale(1.02, 0.6) }
 .wide .fanlight { transform: scale(1.05, 0.2) }
 
@@ -22,3 +22,33 @@
 .wide .draft { opacity: 0.5; animation: drift 1.4s linear infinite }
 
 @keyframes drift { from { stroke-dashoffset: 100px } }
+
+.blind { transition: transform 0.6s, opacity 0.6s }
+.blind.bare { transform: scaleY(0) }
+.blind.gauze { opacity: 0.42 }
+.blind.linen { opacity: 0.85 }
+.cloth { fill: color-mix(in srgb, #efe3c6 var(--daylight), #565878); transition: fill var(--hour) linear }
+.weave { stroke: #5a4a2a33; stroke-width: 200; stroke-dasharray: 1 5 }
+.hem { fill: #8a6f48 }
+
+.potted { cursor: pointer }
+.moonjar { --clay: #b9694a }
+.turncoat { --clay: #d9cdb6 }
+.tippler { --clay: #c98f45 }
+.thimble { --clay: #4d7b93 }
+.clay { fill: var(--clay) }
+.rim { stroke: #0003 }
+.damp { fill: #1a1c3899; transition: opacity var(--hour) }
+.shine { fill: #fff2 }
+.soil { fill: #33261e }
+.shadow { fill: #0004 }
+.selected { stroke: var(--primary); stroke-width: 2.5 }
+
+.breath {
+  fill: none;
+  stroke: var(--carbon);
+  stroke-width: 4;
+  stroke-linecap: round;
+  stroke-dasharray: 0 50;
+  animation: drift 3s linear infinite;
+}

@@ -1,7 +1,10 @@
 // The window, seen from the room.
 import ../game
-import ../rules/air { Vent }
+import ../rules/air { Shade, Vent }
 import ../rules/calendar
+import ../rules/pot { Pot }
+import ../rules/water
+import ./rosette { Flowers, Rosette }
 import ./sky { Sky }
 
 const pane_width = 200
@@ -10,8 +13,15 @@ pub view Sill() {
   live hour = game.garden.hour
   live vent = if calendar.is_night(@hour) { game.garden.vent } else { Vent.shut }
 
-  <svg class="sill" viewBox="0 0 800 400" role="img" aria-label="Four succulents on a windowsill">
+  <svg
+    class="sill"
+    viewBox="0 0 800 400"
+    role="img"
+    aria-label="Four succulents on a windowsill"
+    style.--daylight="{100.0 * sky.daylight(@hour)}%"
+  >
     <Sky hour={@hour} weather={game.garden.weather()}/>
+    for i, pot in game.garden.pots key i { <Blind pane={i} shade={pot.care.shade}/> }
     <Frame/>
     <rect
       class="dusk"
@@ -21,13 +31,17 @@ pub view Sill() {
       style.opacity={0.6 * (1.0 - sky.daylight(@hour))}
     />
     <Fanlights vent={@vent}/>
+    for i, pot in game.garden.pots key i {
+      <g transform="translate({pane_width * i + pane_width / 2} 280)"><PottedPlant pot={pot}/></g>
+    }
   </svg>
 }
 
-const woodwork =
-  "M0 0 H800 V400 H0Z M12 12 V52 H195 V12Z M205 12 V52 H395 V12Z M405 12 V52 H595 V12Z"
-    + " M605 12 V52 H788 V12Z M12 62 V318 H195 V62Z M205 62 V318 H395 V62Z M405 62 V318 H595 V62Z"
-    + " M605 62 V318 H788 V62Z"
+// The frame is one shape, with a hole for each fanlight and each pane.
+const woodwork = "M0 0 H800 V400 H0Z"
+  + List
+    .filled_by(4, i => "M{pane_width * i + 7} 12 v40 h186 v-40Z m0 50 v256 h186 v-256Z")
+    .join(" ")
 
 view Frame() {
   <mask id="woodwork"><path d={woodwork} fill="white"/></mask>
@@ -45,8 +59,50 @@ view Fanlights(vent: Vent) {
           class="draft"
           d="M-55 34 q-22 40 0 75 t0 70 M0 30 q22 45 0 85 t0 70 M55 34 q-22 40 0 75 t0 70"
         />
-        <rect class="fanlight" x="-90" y="1" width="180" height="38"/>
+        <rect class="fanlight" x="-92" y="1" width="184" height="38"/>
       </g>
     }
   </g>
+}
+
+view Blind(pane: Int, shade: Shade) {
+  <g transform="translate({pane_width * pane} 62)">
+    <g class="blind {shade.name}">
+      <rect class="cloth" width={pane_width} height="215"/>
+      <path class="weave" d="M{pane_width / 2} 0 V215"/>
+      <rect class="hem" y="212" width={pane_width} height="5"/>
+    </g>
+  </g>
+}
+
+// The origin is at the middle of the soil.
+view PottedPlant(pot: Pot) {
+  live kind = pot.plant.kind()
+  live growths = pot.plant.growths()
+
+  <g class="potted {@kind.name}" on.click={game.select(@kind)}>
+    <ellipse class="shadow" class.selected={game.selected == @kind} cy="84" rx="62" ry="15"/>
+    <path class="clay" d="M-56 4 L-43 76 A43 14 0 0 0 43 76 L56 4Z"/>
+    <path
+      class="damp"
+      d="M-56 4 L-43 76 A43 14 0 0 0 43 76 L56 4Z"
+      style.opacity={F64(pot.plant.water.soil) / F64(water.full_pot)}
+    />
+    <path class="shine" d="M-47 30 L-38 74 l9 4 L-35 34Z"/>
+    <path class="clay rim" d="M-60 0 v13 A60 24 0 0 0 60 13 V0 A60 24 0 0 0 -60 0Z"/>
+    <ellipse class="soil" rx="54" ry="20"/>
+    <g transform="translate(0 -6) scale(1.12)">
+      <Rosette kind={@kind} growths={@growths} tilt={42.0}/>
+    </g>
+    if pot.plant.is_flowering() { <Flowers kind={@kind} bells={pot.plant.plump_weeks()}/> }
+    if pot.recent.last() is some(latest) and latest.pores.is_open { <Breath/> }
+  </g>
+}
+
+// Specks of carbon that drift in to a plant while its pores are open.
+view Breath() {
+  <path
+    class="breath"
+    d="M-95 -95 Q-45 -85 -32 -38 M-35 -135 Q-5 -95 -8 -48 M45 -130 Q10 -100 14 -46 M95 -85 Q55 -80 38 -34"
+  />
 }
