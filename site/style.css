@@ -8,9 +8,18 @@
   --sugar: #ffd166;
   --water: #6cc3f5;
   --breath: #9fdcb4;
+  --alarm: #ffab80;
   --radius: 10px;
   --font-heading: "Iowan Old Style", "Palatino Linotype", Palatino, Georgia, serif;
 }
+
+/* So does each kind of week. */
+.plump { --growth: #6fd39a }
+.stunted { --growth: #9ba392 }
+.scorched { --growth: #f0794a }
+.floppy { --growth: #e3ef7c }
+.soggy { --growth: #a19a45 }
+.parched { --growth: #e0bd8a }
 
 /* The room is always dark, so that the page doesn't flash as the days go by. */
 :root, .page {
@@ -57,6 +66,7 @@ button:not(.primary, .plain, [role="tab"], :disabled, [aria-pressed="true"]):hov
 .segmented [aria-pressed="true"] { background: #dfe6f7; color: var(--background) }
 
 main { display: grid; grid-template-columns: minmax(0, 7fr) minmax(0, 5fr); gap: 1rem }
+.card { padding: 0.8rem 1rem; border: 0; border-radius: var(--radius); background: var(--card); box-shadow: none }
 .window { display: grid; gap: 0.5rem; align-content: start }
 
 @media (prefers-reduced-motion: reduce) {

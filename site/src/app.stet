@@ -1,10 +1,10 @@
 // Plants That Breathe at Night: a windowsill of succulents to keep through a season.
 import widgets/tooltips
 import ./game
-import ./rules/air { Vent }
-import ./views/choice { Choice }
+import ./views/care { Care }
 import ./views/clock { Clock }
 import ./views/forecast { Forecast }
+import ./views/labels { Labels }
 import ./views/rosette { LeafPaints }
 import ./views/sill { Sill }
 
@@ -17,15 +17,8 @@ view Page() {
     <main>
       <section class="window" aria-label="The windowsill">
         <Forecast/>
-        <Sill/>
-        <Choice
-          name="Night window"
-          options={Vent.all}
-          chosen={game.garden.vent}
-          on.choose={game.set_vent(value)}
-        >
-          view label(vent) { {vent.title} }
-        </Choice>
+        <div><Sill/><Labels/></div>
+        <Care/>
       </section>
     </main>
     <LeafPaints/>

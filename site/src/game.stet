@@ -1,8 +1,9 @@
 // The page's state, and everything that changes it.
-import ./rules/air { Vent }
+import ./rules/air { Shade, Vent }
 import ./rules/calendar
 import ./rules/garden { Garden, first_forecast }
 import ./rules/kinds { Kind }
+import ./rules/pot { Care, Watering }
 
 // A season opens in the middle of its second night, so that there's already a rhythm to see.
 const opening_hour = 28
@@ -16,6 +17,8 @@ pub var garden = new_season()
 pub var is_playing = true
 pub var pace = Pace.slow
 pub var selected = Kind.moonjar
+
+pub live selected_pot = @garden.pot(@selected)
 
 fn new_season() -> Garden {
   var season = Garden(first_forecast)
@@ -46,3 +49,13 @@ pub fn toggle_playing() { @is_playing = not @is_playing and not @garden.is_over(
 pub fn set_pace(chosen: Pace) { @pace = chosen }
 pub fn set_vent(vent: Vent) { @garden.vent = vent }
 pub fn select(kind: Kind) { @selected = kind }
+
+pub fn set_shade(shade: Shade) {
+  @garden.set_care(@selected, Care { ..@selected_pot.care, shade })
+}
+
+pub fn set_watering(watering: Watering) {
+  @garden.set_care(@selected, Care { ..@selected_pot.care, watering })
+}
+
+pub fn pour() { @garden.pour(@selected) }

@@ -1,0 +1,66 @@
+// The gardener's controls.
+import icons { Icon }
+import ../game
+import ../rules/air { Shade, Vent }
+import ../rules/pot { Watering }
+import ../rules/water { Water }
+import ./choice { Choice }
+
+pub view Care() {
+  live care = game.selected_pot.care
+  live name = game.selected.title
+
+  <fieldset class="care card" aria-label="Care" disabled={game.garden.is_over()}>
+    <div>
+      <h3><Icon name={icons.droplet}/>"Water {@name} each week"</h3>
+      <Choice
+        name="Watering"
+        options={Watering.all}
+        chosen={@care.watering}
+        on.choose={game.set_watering(value)}
+      >
+        view label(watering) { {watering.title} }
+      </Choice>
+      <p>
+        <button class="small" on.click={game.pour()}>"Water now"</button>
+        <span class="soil" class.sodden={game.selected_pot.plant.water.is_sodden()}>
+          {soil_text(game.selected_pot.plant.water)}
+        </span>
+      </p>
+    </div>
+    <div>
+      <h3><Icon name={icons.blinds}/>"Shade {@name}"</h3>
+      <Choice
+        name="Shade"
+        options={Shade.all}
+        chosen={@care.shade}
+        on.choose={game.set_shade(value)}
+      >
+        view label(shade) { {shade.title} }
+      </Choice>
+      <p class="light">"It gets {@care.shade.light_percent}% of the sun."</p>
+    </div>
+    <div>
+      <h3><Icon name={icons.moon}/>"Night window, for all"</h3>
+      <Choice
+        name="Night window"
+        options={Vent.all}
+        chosen={game.garden.vent}
+        on.choose={game.set_vent(value)}
+      >
+        view label(vent) { {vent.title} }
+      </Choice>
+      <p class="fresh">"Up to {game.garden.vent.carbon} carbon an hour."</p>
+    </div>
+  </fieldset>
+}
+
+fn soil_text(pot: Water) -> Str {
+  if pot.is_sodden() {
+    "The soil is sodden."
+  } else if pot.soil > 0 {
+    "The soil is damp."
+  } else {
+    "The soil is dry."
+  }
+}
