@@ -48,7 +48,7 @@
 .page.slow { --hour: 800ms }
 .page.fast { --hour: 160ms }
 
-h1, h2, h3 { font-weight: 400; letter-spacing: 0 }
+h1, h2, h3 { font-family: var(--font-heading); font-weight: 400; letter-spacing: 0 }
 h1 { margin: 0; font-size: 1.7rem }
 h1 em { color: var(--carbon) }
 

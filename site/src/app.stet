@@ -5,6 +5,7 @@ import ./views/care { Care }
 import ./views/clock { Clock }
 import ./views/forecast { Forecast }
 import ./views/labels { Labels }
+import ./views/leaf_panel { LeafPanel }
 import ./views/rosette { LeafPaints }
 import ./views/sill { Sill }
 
@@ -20,6 +21,7 @@ view Page() {
         <div><Sill/><Labels/></div>
         <Care/>
       </section>
+      <LeafPanel/>
     </main>
     <LeafPaints/>
     <tooltips.Tooltips/>

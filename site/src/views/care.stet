@@ -38,7 +38,7 @@ pub view Care() {
       >
         view label(shade) { {shade.title} }
       </Choice>
-      <p class="light">"It gets {@care.shade.light_percent}% of the sun."</p>
+      <p class="sunlight">"It gets {@care.shade.light_percent}% of the sun."</p>
     </div>
     <div>
       <h3><Icon name={icons.moon}/>"Night window, for all"</h3>

@@ -11,7 +11,7 @@ test "watering and shade belong to one plant, and the window to all of them" {
   tab.click("Linen")
   tab.click("Wide")
   expect chosen(tab) == ["Twice", "Linen", "Wide"]
-  expect tab.texts(css(".care .light, .care .fresh"))
+  expect tab.texts(css(".care .sunlight, .care .fresh"))
     == ["It gets 35% of the sun.", "Up to 7 carbon an hour."]
   expect tab.count(css(".blind.linen")) == 1 and tab.count(css(".blind.bare")) == 3
 

@@ -1,0 +1,25 @@
+.leaf-panel { display: grid; gap: 0.6rem; align-content: space-between; margin: 0 }
+hgroup { display: flex; flex-wrap: wrap; align-items: baseline; gap: 0 0.75rem; margin: 0 }
+h2 { margin: 0; font-size: 1.5rem }
+hgroup p { margin: 0; font-size: 0.82rem; color: var(--muted-foreground) }
+
+figure { position: relative; margin: 0 }
+.air { position: absolute; top: 0.4rem; left: 0.6rem; font-size: 0.72rem; color: var(--muted-foreground) }
+
+/* There's always room for two lines, so that the panel doesn't jump as the words change. */
+figcaption { min-height: 2.8em; margin-top: 0.5rem; font-size: 0.92rem; line-height: 1.4; color: var(--foreground) }
+
+.gauges { display: grid; grid-template-columns: repeat(3, 1fr); gap: 1rem; margin: 0 }
+
+.gauges > div {
+  display: block;
+  padding-bottom: 0.5rem;
+  background: linear-gradient(to right, var(--color) var(--filled), #ffffff22 0) bottom / 100% 4px no-repeat;
+}
+
+dt { font-size: 0.75rem; color: var(--color) }
+dd { margin: 0; font-size: 1rem; font-variant-numeric: tabular-nums; white-space: nowrap }
+
+@media (width < 40rem) {
+  figcaption { min-height: 4.2em }
+}

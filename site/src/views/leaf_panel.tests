@@ -1,0 +1,79 @@
+import test_tabs { BrowserTab, css, open_tab, wait }
+
+with test_tabs
+
+fn gauges(tab: BrowserTab) -> List<Text> { tab.texts(css(".gauges dd")) }
+fn caption(tab: BrowserTab) -> Text { tab.texts(css(".leaf-panel figcaption")).join("") }
+
+// The clock has to be running slowly.
+fn watch(hours: Int) { wait(800ms * hours + 1ms) }
+
+test "the cutaway has a place for each unit that a store can hold" {
+  tab = open_tab("/")
+  for (name, places) in [("moonjar", 72), ("turncoat", 48), ("tippler", 36), ("thimble", 24)] {
+    tab.click(css(".label.{name}"))
+    expect tab.count(css(".acid .dot")) == places
+  }
+}
+
+test "a Moonjar fills through the night, and empties into sugar by day" {
+  // The first night stored 60, which made 10 sugar. Four hours of the second have gone.
+  tab = open_tab("/")
+  expect gauges(tab)[0] == "20 of 72" and gauges(tab)[2] == "10, needs 49"
+  expect tab.count(css(".acid .filled")) == 20 and tab.count(css(".ray")) == 0
+  expect tab.count(css(".pore.open .inward")) == 6 and tab.is_visible("16°C, damp air")
+  expect caption(tab)
+    == "Its pores are open in the dark. It stored 5 carbon as acid, for 3 drops of water."
+
+  // The morning's light is 2, 4, 6 and 7. That frees 19 carbon, for 3 sugar and 1 over.
+  tab.click("To dawn")
+  watch(4)
+  expect gauges(tab)[0] == "41 of 72" and gauges(tab)[2] == "13, needs 49"
+  expect tab.count(css(".acid .filled")) == 41 and tab.count(css(".ring .filled")) == 1
+  expect tab.count(css(".ray.used")) == 7 and tab.count(css(".ring .sugar")) == 1
+  expect tab.count(css(".pore.open")) == 0
+  expect caption(tab)
+    == "Its pores are shut against the day. Light took 7 carbon from the store, and finished 1 sugar."
+}
+
+test "a Thimble is full long before dawn, and burning by noon" {
+  tab = open_tab("/")
+  tab.click(css(".label.thimble"))
+  tab.click("To dawn")
+  expect caption(tab) == "The store is full, so open pores gain nothing, and cost 3 drops of water."
+  expect tab.count(css(".pore.open")) == 2 and tab.count(css(".inward")) == 0
+
+  // It can bear three of noon's eight rays.
+  watch(6)
+  expect gauges(tab)[0] == "0 of 24"
+  expect tab.count(css(".ray")) == 8 and tab.count(css(".ray.burning")) == 5
+  expect caption(tab).ends_with("The store is empty, and the sun is burning it.")
+}
+
+test "a well-watered Tippler rests by night and breathes by day" {
+  tab = open_tab("/")
+  tab.click(css(".label.tippler"))
+  tab.click("4 times")
+  tab.click("Finish week")
+  expect caption(tab).starts_with(
+    "With water to spare, it breathes by day, which cost 6 drops. Light took 2 carbon from the air"
+  )
+  tab.click("To dawn")
+  expect caption(tab) == "With water to spare, it stores nothing, and waits to breathe by day."
+  expect gauges(tab)[0] == "0 of 36"
+}
+
+test "the water gauge and the leaf's water line fall together" {
+  tab = open_tab("/")
+  tab.click("Never")
+  for _ in 0..4 { tab.click("Finish week") }
+  expect gauges(tab)[1] == "0%" and caption(tab).starts_with("It's too thirsty")
+  expect tab.attribute(css(".cutaway .water"), "y") == "216"
+
+  // Empty leaves draw 20 drops in the first hour, and 19 in the next two, while losing 1 in each.
+  tab.click("Water now")
+  tab.click("Play")
+  watch(3)
+  expect gauges(tab)[1] == "5%"
+  expect tab.attribute(css(".cutaway .water"), "y") == "208"
+}
