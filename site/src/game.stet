@@ -18,6 +18,9 @@ pub var is_playing = true
 pub var pace = Pace.slow
 pub var selected = Kind.moonjar
 
+// How many hours before the latest one the cutaway is showing.
+pub var hours_back = 0
+
 pub live selected_pot = @garden.pot(@selected)
 
 fn new_season() -> Garden {
@@ -38,6 +41,7 @@ task keep_time {
 
 // The clock waits at the end of each week, so that the gardener can plan for the next.
 fn skip_to_next(period: Int) {
+  @hours_back = 0
   @garden.skip_to_next(period)
   if @garden.is_between_weeks() { @is_playing = false }
 }
@@ -45,7 +49,16 @@ fn skip_to_next(period: Int) {
 pub fn skip_to_twilight() { skip_to_next(calendar.hours_a_night) }
 pub fn finish_week() { skip_to_next(calendar.hours_a_week) }
 
-pub fn toggle_playing() { @is_playing = not @is_playing and not @garden.is_over() }
+pub fn toggle_playing() {
+  @hours_back = 0
+  @is_playing = not @is_playing and not @garden.is_over()
+}
+
+pub fn look_back(hours: Int) {
+  @is_playing = false
+  @hours_back = hours.clamp(0, @selected_pot.recent.size - 1)
+}
+
 pub fn set_pace(chosen: Pace) { @pace = chosen }
 pub fn set_vent(vent: Vent) { @garden.vent = vent }
 pub fn select(kind: Kind) { @selected = kind }

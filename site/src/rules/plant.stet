@@ -20,6 +20,7 @@ pub data Reading {
   acid: Int,
   loose: Int,
   reserve: Int,
+  week_sugar: Int,
 }
 
 pub fn Reading.breathed(self) -> Int { @stored + @harvest.from_air }
@@ -63,6 +64,7 @@ pub fn Plant.live_hour(edit self, air: Air) -> Reading {
   claim result.acid == @carbon.acid and result.loose == @carbon.loose
   claim result.reserve == @water.reserve and result.air == air
   claim result.harvest.sugar == @carbon.sugar - old @carbon.sugar
+  claim result.week_sugar == @this_week.sugar
   claim @past_weeks == old @past_weeks and @kind() == old @kind()
 
   choice = pores.decide(@kind(), @water.reserve, air)
@@ -82,6 +84,7 @@ pub fn Plant.live_hour(edit self, air: Air) -> Reading {
     acid: @carbon.acid,
     loose: @carbon.loose,
     reserve: @water.reserve,
+    week_sugar: @this_week.sugar + harvest.sugar,
   }
 
   tally(edit @this_week, reading, @water.is_sodden())

@@ -4,10 +4,14 @@ h2 { margin: 0; font-size: 1.5rem }
 hgroup p { margin: 0; font-size: 0.82rem; color: var(--muted-foreground) }
 
 figure { position: relative; margin: 0 }
-.air { position: absolute; top: 0.4rem; left: 0.6rem; font-size: 0.72rem; color: var(--muted-foreground) }
+.air { display: block; padding-bottom: 0.3rem; font-size: 0.78rem; color: var(--muted-foreground) }
+figure button { position: absolute; top: 0; right: 0 }
 
 /* There's always room for two lines, so that the panel doesn't jump as the words change. */
 figcaption { min-height: 2.8em; margin-top: 0.5rem; font-size: 0.92rem; line-height: 1.4; color: var(--foreground) }
+
+.chart-title { display: flex; gap: 0.6rem; margin: 0.2rem 0 0.35rem; font-size: 0.78rem; color: var(--muted-foreground) }
+.chart-title strong { color: var(--foreground) }
 
 .gauges { display: grid; grid-template-columns: repeat(3, 1fr); gap: 1rem; margin: 0 }
 

@@ -1,7 +1,9 @@
 // A close look at the chosen plant.
 import widgets/tabs
+import ./rhythm { Rhythm }
 import ../game
 import ../narration
+import ../rules/calendar
 import ../rules/kinds { Kind }
 import ../rules/plant { Reading }
 import ../rules/pores { full_reserve }
@@ -15,27 +17,38 @@ table character(kind: Kind) -> Str {
 }
 
 pub view LeafPanel() {
+  live recent = game.selected_pot.recent
+
   <tabs.Panel id="plants" class="leaf-panel card">
     <hgroup>
       <h2>{game.selected.title}</h2>
       <p>{character(game.selected)}</p>
     </hgroup>
-    if game.selected_pot.recent.last() is some(reading) {
-      <figure>
-        <Cutaway key={game.selected} kind={game.selected} reading={reading}/>
-        <span class="air">{narration.describe_air(reading.air)}</span>
-        <figcaption>{narration.describe_hour(reading)}</figcaption>
-      </figure>
-      <Gauges
-        kind={game.selected}
-        reading={reading}
-        sugar={game.selected_pot.plant.this_week.sugar}
-      />
+    if @recent.get(@recent.size - 1 - game.hours_back) is some(reading) {
+      <Figure kind={game.selected} reading={reading} hour={game.garden.hour - 1 - game.hours_back}/>
+      <Gauges kind={game.selected} reading={reading}/>
     }
+    <div>
+      <p class="chart-title"><strong>"The last two days"</strong>"Drag across to look back."</p>
+      <Rhythm kind={game.selected} recent={@recent}/>
+    </div>
   </tabs.Panel>
 }
 
-view Gauges(kind: Kind, reading: Reading, sugar: Int) {
+view Figure(kind: Kind, reading: Reading, hour: Int) {
+  live span = "{calendar.clock_text(hour)} to {calendar.clock_text(hour + 1)}"
+
+  <figure>
+    <span class="air">"{@span} · {narration.describe_air(reading.air)}"</span>
+    if game.hours_back > 0 {
+      <button class="small" on.click={game.look_back(0)}>"Back to now"</button>
+    }
+    <Cutaway key={kind} kind={kind} reading={reading}/>
+    <figcaption>{narration.describe_hour(reading)}</figcaption>
+  </figure>
+}
+
+view Gauges(kind: Kind, reading: Reading) {
   <dl class="gauges">
     <Gauge name="Acid store" color="var(--carbon)" amount={reading.acid} full={kind.capacity}>
       "{reading.acid} of {kind.capacity}"
@@ -43,8 +56,8 @@ view Gauges(kind: Kind, reading: Reading, sugar: Int) {
     <Gauge name="Water" color="var(--water)" amount={reading.reserve} full={full_reserve}>
       "{100 * reading.reserve / full_reserve}%"
     </Gauge>
-    <Gauge name="Week's sugar" color="var(--sugar)" amount={sugar} full={kind.goal}>
-      "{sugar}, needs {kind.goal}"
+    <Gauge name="Week's sugar" color="var(--sugar)" amount={reading.week_sugar} full={kind.goal}>
+      "{reading.week_sugar}, needs {kind.goal}"
     </Gauge>
   </dl>
 }

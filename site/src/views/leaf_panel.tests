@@ -21,7 +21,8 @@ test "a Moonjar fills through the night, and empties into sugar by day" {
   tab = open_tab("/")
   expect gauges(tab)[0] == "20 of 72" and gauges(tab)[2] == "10, needs 49"
   expect tab.count(css(".acid .filled")) == 20 and tab.count(css(".ray")) == 0
-  expect tab.count(css(".pore.open .inward")) == 6 and tab.is_visible("16°C, damp air")
+  expect tab.count(css(".pore.open .inward")) == 6
+  expect tab.is_visible("21:00 to 22:00 · 16°C, damp air")
   expect caption(tab)
     == "Its pores are open in the dark. It stored 5 carbon as acid, for 3 drops of water."
 

@@ -1,0 +1,96 @@
+// A chart of a plant's last two days, which can be dragged across to look back at any hour.
+import ../game
+import ../rules/calendar
+import ../rules/kinds { Kind }
+import ../rules/plant { Reading }
+import ../rules/pores { full_reserve, thirst }
+import ../rules/pot { hours_remembered }
+
+const hour_width = 10
+const plot_width = hour_width * hours_remembered
+
+// The plot runs from 0 at the top, for a full store or a full reserve, down to this.
+const plot_height = 90
+
+// The latest hour is always at the right-hand edge.
+fn left_of(hours_back: Int) -> Int { plot_width - hour_width * (hours_back + 1) }
+
+fn height_of(amount: Int, full: Int) -> Int { plot_height * amount / full }
+
+pub view Rhythm(kind: Kind, recent: List<Reading>) {
+  <div class="rhythm">
+    <svg
+      viewBox="0 0 560 132"
+      role="img"
+      aria-label="The last two days of {kind.title}'s store, water and pores"
+    >
+      for i, reading in recent key i {
+        hours_back = recent.size - 1 - i
+        <g transform="translate({left_of(hours_back)} 0)">
+          <HourColumn kind={kind} reading={reading} hour={game.garden.hour - 1 - hours_back}/>
+        </g>
+      }
+      <Threshold reserve={thirst} name="Thirsty"/>
+      if kind.plenty is some(plenty) { <Threshold reserve={plenty} name="Day breathing"/> }
+      <polyline class="reserve" points={water_line(recent)}/>
+      <text class="full" x={plot_width + 6} y="10">"Full store"</text>
+      <text class="open" x={plot_width + 6} y="102">"Pores open"</text>
+      <text class="made" x={plot_width + 6} y="115">"Sugar made"</text>
+      <rect
+        class="cursor"
+        x={left_of(game.hours_back)}
+        y="0.5"
+        width={hour_width}
+        height="117"
+        rx="2"
+      />
+    </svg>
+
+    // This lies unseen over the plot, so that the mouse, a finger and the keys all work as usual.
+    <input
+      type="range"
+      aria-label="Look back"
+      aria-valuetext={game.hours_back.with_noun("hour ago", "hours ago")}
+      min={1 - hours_remembered}
+      max="0"
+      value={-game.hours_back}
+      on.input={game.look_back(-value)}
+    />
+  </div>
+}
+
+view HourColumn(kind: Kind, reading: Reading, hour: Int) {
+  live height = height_of(reading.acid, kind.capacity)
+
+  <rect
+    class={if reading.air.light == 0 { "night" } else { "day" }}
+    class.glare={reading.glare > 0}
+    width={hour_width}
+    height={plot_height}
+  />
+  <rect class="acid-bar" x="1" y={plot_height - @height} width={hour_width - 2} height={@height}/>
+  if reading.pores.is_open { <rect class="open" y="95" width={hour_width} height="6"/> }
+  for i in 0..reading.harvest.sugar { <circle class="made" cx="5" cy={107 + 6 * i} r="2.6"/> }
+  if hour % calendar.hours_a_night == 0 {
+    <text class="tick" y="129">
+      if calendar.is_night(hour) { "Dusk" } else { "Dawn" }
+    </text>
+  }
+}
+
+view Threshold(reserve: Int, name: Str) {
+  live y = plot_height - height_of(reserve, full_reserve)
+
+  <path class="threshold" d="M0 {@y} H{plot_width}"/>
+  <text class="of-water" x={plot_width + 6} y={@y + 4}>{name}</text>
+}
+
+fn water_line(recent: [Reading]) -> Text {
+  List
+    .filled_by(recent.size, i => {
+      x = left_of(recent.size - 1 - i) + hour_width / 2
+      y = F64(plot_height * (full_reserve - recent[i].reserve)) / F64(full_reserve)
+      "{x},{y.to_fixed(1)}"
+    })
+    .join(" ")
+}

@@ -1,0 +1,53 @@
+import test_tabs { BrowserTab, css, open_tab, wait }
+
+with test_tabs
+
+fn bar_height(tab: BrowserTab, hour: Int) -> Text? {
+  tab.attribute(css(".rhythm g:nth-of-type({hour + 1}) .acid-bar"), "height")
+}
+
+test "the chart shows a Moonjar's first night and day" {
+  tab = open_tab("/")
+  expect tab.count(css(".acid-bar")) == 28
+  expect tab.count(css(".rhythm rect.night")) == 16 and tab.count(css(".rhythm rect.open")) == 16
+  expect tab.count(css(".rhythm circle.made")) == 10
+  expect tab.texts(css(".rhythm .tick")) == ["Dusk", "Dawn", "Dusk"]
+
+  // A full store of 72 would be 90 high, and these are 5, 60 and 0.
+  expect [bar_height(tab, 0), bar_height(tab, 11), bar_height(tab, 23)] == ["6", "75", "0"]
+
+  // In its first hour it had 450 drops, lost 3 and drew 11, which leaves it 45.8% full.
+  expect (tab.attribute(css(".reserve"), "points") else "").starts_with("205,48.8 215,")
+}
+
+test "the chart marks burning hours, and the reserve at which a plant switches" {
+  tab = open_tab("/")
+  expect tab.count(css(".rhythm .glare")) == 0 and not tab.is_visible("Day breathing")
+
+  // A Tippler's 36 run out at noon, and it can't bear the 8, 8, 7 and 6 that follow.
+  tab.click(css(".label.tippler"))
+  expect tab.count(css(".rhythm .glare")) == 4 and tab.is_visible("Day breathing")
+}
+
+test "looking back stops the clock and rewinds the leaf, until time moves on" {
+  tab = open_tab("/")
+  tab.type("Look back", "-16")
+  wait(5s)
+  expect tab.texts(css(".time strong")) == ["22:00"]
+  expect tab.texts(css(".air")) == ["05:00 to 06:00 · 16°C, damp air"]
+  expect tab.count(css(".acid .filled")) == 60
+  expect tab.texts(css(".gauges dd"))[2] == "0, needs 49"
+  tab.click("Back to now")
+  expect tab.count(css(".acid .filled")) == 20
+
+  tab.type("Look back", "-3")
+  tab.click("To dawn")
+  expect not tab.is_visible("Back to now") and tab.value("Look back") == "0"
+}
+
+test "looking back goes no further than the season's first hour" {
+  tab = open_tab("/")
+  tab.type("Look back", "-47")
+  expect tab.texts(css(".air"))[0].starts_with("18:00 to 19:00")
+  expect tab.count(css(".acid .filled")) == 5
+}
