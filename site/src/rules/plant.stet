@@ -100,7 +100,8 @@ fn tally(edit week: Week, reading: Reading, is_sodden: Bool) {
   match reading.pores {
     :too_thirsty => week.thirsty_hours += 1
     :too_cold => week.cold_hours += 1
-    :too_dry => week.dry_hours += 1
+    :too_dry if reading.air.light == 0 => week.dry_hours += 1
+    :shut_for_the_night => week.resting_hours += 1
     else => {}
   }
 }

@@ -24,7 +24,7 @@ test "a well-watered Tippler makes sugar straight from the air" {
   var plant = Plant { ..Plant(:tippler), water: Water { soil: 600, reserve: 900 } }
   _ = live(edit plant, night, 3)
   _ = live(edit plant, noon, 3)
-  expect plant.this_week == Week { sugar: 4, day_carbon: 24, sodden_hours: 6 }
+  expect plant.this_week == Week { sugar: 4, day_carbon: 24, sodden_hours: 6, resting_hours: 3 }
 }
 
 test "the hours that the pores stay shut are counted by their cause" {

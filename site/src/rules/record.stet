@@ -18,9 +18,11 @@ pub data Week {
   glare: Int = 0,
   thirsty_hours: Int = 0,
   sodden_hours: Int = 0,
-  // Hours when the plant would have breathed, but the air was too cold or too dry.
+  // Hours of the night when the pores stayed shut: because the air was too cold or too dry, or
+  // because the plant had turned to breathing by day.
   cold_hours: Int = 0,
   dry_hours: Int = 0,
+  resting_hours: Int = 0,
   // Days that ended with a sugar's worth of acid still in the store.
   dim_days: Int = 0,
 }
