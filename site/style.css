@@ -22,8 +22,9 @@
 .parched { --growth: #e0bd8a }
 
 /* The room is always dark, so that the page doesn't flash as the days go by. */
-:root, .page {
-  color-scheme: dark;
+html, body { background: #0e1322 }
+
+.page {
   --background: #0e1322;
   --card: #171e33;
   --popover: #222b47;
@@ -35,9 +36,7 @@
   --muted-foreground: #a7b0c8;
   --primary: #9fdcb4;
   --primary-foreground: #0e1f17;
-}
 
-.page {
   max-width: 92rem;
   margin: 0 auto;
   padding: 0 1.25rem 2rem;

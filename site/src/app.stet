@@ -3,6 +3,7 @@ import widgets/tooltips
 import ./game
 import ./views/care { Care }
 import ./views/clock { Clock }
+import ./views/diary { Diary }
 import ./views/forecast { Forecast }
 import ./views/labels { Labels }
 import ./views/leaf_panel { LeafPanel }
@@ -22,6 +23,7 @@ view Page() {
         <Care/>
       </section>
       <LeafPanel/>
+      <Diary key={game.selected} plant={game.selected_pot.plant}/>
     </main>
     <LeafPaints/>
     <tooltips.Tooltips/>

@@ -1,6 +1,8 @@
-// The words for what a plant did in an hour.
+// The words for what a plant did in an hour, or in a week.
 import ./rules/air { Air }
+import ./rules/kinds { Kind }
 import ./rules/plant { Reading }
+import ./rules/record { Week }
 
 pub fn describe_hour(reading: Reading) -> Text {
   if reading.air.light == 0 {
@@ -56,3 +58,38 @@ table dryness_word(dryness: Int) -> Str {
 }
 
 pub fn describe_air(air: Air) -> Text { "{air.celsius}°C, {dryness_word(air.dryness)} air" }
+
+pub fn describe_week(week: Week, kind: Kind) -> Text {
+  sugar = "{week.sugar} sugar, of the {kind.goal} that it needs"
+  match week.growth(kind) {
+    :plump => "It stored {week.night_carbon} carbon by night and made {sugar}."
+    :stunted => "It made {sugar}.{about_nights(week)}"
+    :scorched =>
+      "The sun kept shining after its store ran out, and burned the tips.{about_nights(week)}"
+    :floppy => "It took {week.day_carbon} carbon by day and {week.night_carbon} by night. That made {week.sugar} sugar, but long, weak leaves."
+    :soggy => "Its roots sat in sodden soil for {week.sodden_hours} hours."
+    :parched =>
+      "It was too thirsty to breathe for {week.thirsty_hours} hours, and its leaves shriveled."
+  }
+}
+
+fn about_nights(week: Week) -> Text {
+  var causes = List<Text>()
+  if week.cold_hours > 0 { causes.push("frost for {hours(week.cold_hours)}") }
+  if week.dry_hours > 0 { causes.push("dry night air for {hours(week.dry_hours)}") }
+  if week.thirsty_hours > 0 { causes.push("thirst for {hours(week.thirsty_hours)}") }
+  if week.resting_hours > 0 {
+    causes.push("a turn to day breathing for {hours(week.resting_hours)}")
+  }
+
+  if causes.is_empty() { return "" }
+  " Its pores were shut by {causes.join(", and by ")}."
+}
+
+fn hours(count: Int) -> Text { count.with_noun("hour", "hours") }
+
+expect describe_week(Week { day_carbon: 300, night_carbon: 60, sugar: 58 }, :tippler)
+  == "It took 300 carbon by day and 60 by night. That made 58 sugar, but long, weak leaves."
+
+expect describe_week(Week { cold_hours: 84 }, :moonjar)
+  == "It made 0 sugar, of the 49 that it needs. Its pores were shut by frost for 84 hours."

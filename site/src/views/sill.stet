@@ -80,7 +80,8 @@ view PottedPlant(pot: Pot) {
   live kind = pot.plant.kind()
   live growths = pot.plant.growths()
 
-  <g class="potted {@kind.name}" on.click={game.select(@kind)}>
+  // The labels below the sill do the same job for the keyboard.
+  <g class="potted {@kind.name}" role="presentation" on.click={game.select(@kind)}>
     <ellipse class="shadow" class.selected={game.selected == @kind} cy="84" rx="62" ry="15"/>
     <path class="clay" d="M-56 4 L-43 76 A43 14 0 0 0 43 76 L56 4Z"/>
     <path

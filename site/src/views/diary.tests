@@ -1,0 +1,55 @@
+import test_tabs { BrowserTab, css, open_tab }
+
+with test_tabs
+
+fn text(tab: BrowserTab, selector: Str) -> Text { tab.texts(css(selector)).join("") }
+
+test "a new plant's record is empty, and its carbon adds up" {
+  tab = open_tab("/")
+  expect text(tab, ".note").starts_with("Each week grows five new leaves")
+  expect tab.count(css(".week:disabled")) == 12
+  expect text(tab, ".progress") == "0 plump weeks. 9 more, and it will flower."
+  expect text(tab, ".ledger")
+    == "80 carbon breathed in = 10 sugar × 6 + 0 toward the next + 20 in the store"
+}
+
+test "each week is listed, and the latest is explained" {
+  tab = open_tab("/")
+  tab.click("Finish week")
+  expect text(tab, ".note")
+    == "Week 1, mild. It stored 420 carbon by night and made 70 sugar, of the 49 that it needs."
+
+  // A shut window gives 3 carbon an hour, which is 36 a night, or 6 sugar a day.
+  tab.click("Shut")
+  tab.click("Gauze")
+  tab.click("Finish week")
+  expect tab.texts(css(".week span")) == ["Plump", "Stunted"]
+  expect text(tab, ".note")
+    == "Week 2, mild. It made 42 sugar, of the 49 that it needs. Open the window wider."
+  expect text(tab, ".progress") == "1 plump week. 8 more, and it will flower."
+  expect text(tab, ".ledger").starts_with("672 carbon breathed in = 112 sugar")
+}
+
+test "picking a week picks out its leaves, until it's pressed again or the plant changes" {
+  tab = open_tab("/")
+  for _ in 0..3 { tab.click("Finish week") }
+  tab.click(css(".week:nth-of-type(2)"))
+  expect text(tab, ".note").starts_with("Week 2, mild.")
+  expect tab.count(css(".from-above .leaf:not(.faded)")) == 5
+  expect tab.count(css(`.from-above [data-week="1"]:not(.faded)`)) == 5
+  tab.click(css(".week:nth-of-type(2)"))
+  expect tab.count(css(".faded")) == 0 and text(tab, ".note").starts_with("Week 3, sunny.")
+
+  tab.click(css(".week:nth-of-type(1)"))
+  tab.click(css(".label.thimble"))
+  expect tab.count(css(".faded")) == 0 and text(tab, ".note").ends_with("Give it more shade.")
+}
+
+test "the record says when flowering is out of reach" {
+  tab = open_tab("/")
+  tab.click(css(".label.thimble"))
+  for _ in 0..4 { tab.click("Finish week") }
+  expect text(tab, ".progress") == "1 plump week. 8 more, and it will flower."
+  tab.click("Finish week")
+  expect text(tab, ".progress") == "1 plump week. It needed 9 to flower this season."
+}
