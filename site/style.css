@@ -66,7 +66,12 @@ button:not(.primary, .plain, [role="tab"], :disabled, [aria-pressed="true"]):hov
 
 main { display: grid; grid-template-columns: minmax(0, 7fr) minmax(0, 5fr); gap: 1rem }
 .card { padding: 0.8rem 1rem; border: 0; border-radius: var(--radius); background: var(--card); box-shadow: none }
+.scene { position: relative }
 .window { display: grid; gap: 0.5rem; align-content: start }
+
+.page > footer { display: flex; align-items: center; justify-content: space-between; gap: 1rem; margin-top: 1rem }
+.page > footer p { margin: 0; font-size: 0.8rem; color: var(--muted-foreground) }
+.page > footer button { flex: none }
 
 @media (prefers-reduced-motion: reduce) {
   .page * { animation: none !important; transition: none !important }

@@ -1,4 +1,5 @@
 // Plants That Breathe at Night: a windowsill of succulents to keep through a season.
+import widgets/dialog
 import widgets/tooltips
 import ./game
 import ./views/care { Care }
@@ -7,8 +8,21 @@ import ./views/diary { Diary }
 import ./views/forecast { Forecast }
 import ./views/labels { Labels }
 import ./views/leaf_panel { LeafPanel }
+import ./views/report { Bulletin, Verdicts }
 import ./views/rosette { LeafPaints }
 import ./views/sill { Sill }
+
+fn start_over() {
+  game.pause()
+  is_sure = await dialog.confirm(
+    "Start over?",
+    detail: "These four plants and their records will be lost.",
+    accept: "Start a new season",
+    decline: "Keep growing",
+    is_destructive: true,
+  )
+  if is_sure { game.start_season() }
+}
 
 view Page() {
   <div class="page dark {game.pace.name}">
@@ -19,13 +33,24 @@ view Page() {
     <main>
       <section class="window" aria-label="The windowsill">
         <Forecast/>
-        <div><Sill/><Labels/></div>
+        <Bulletin/>
+        <div>
+          <div class="scene"><Verdicts/><Sill/></div>
+          <Labels/>
+        </div>
         <Care/>
       </section>
       <LeafPanel/>
-      <Diary key={game.selected} plant={game.selected_pot.plant}/>
+      <Diary plant={game.selected_pot.plant}/>
     </main>
+    <footer>
+      <p>
+        "The plants are invented, but the trick is real. Botanists call it crassulacean acid metabolism."
+      </p>
+      <button class="small" on.click={await start_over()}>"Start over"</button>
+    </footer>
     <LeafPaints/>
+    <dialog.ConfirmDialog/>
     <tooltips.Tooltips/>
   </div>
 }

@@ -1,7 +1,7 @@
 // The page's state, and everything that changes it.
 import ./rules/air { Shade, Vent }
 import ./rules/calendar
-import ./rules/garden { Garden, first_forecast }
+import ./rules/garden { Forecast, Garden, first_forecast, shuffled_forecast }
 import ./rules/kinds { Kind }
 import ./rules/pot { Care, Watering }
 
@@ -13,7 +13,7 @@ pub table Pace | title: Str | hour_takes: Duration {
   fast         | "Fast"     | 160ms
 }
 
-pub var garden = new_season()
+pub var garden = new_season(first_forecast)
 pub var is_playing = true
 pub var pace = Pace.slow
 pub var selected = Kind.moonjar
@@ -21,12 +21,22 @@ pub var selected = Kind.moonjar
 // How many hours before the latest one the cutaway is showing.
 pub var hours_back = 0
 
+// The week whose leaves are picked out in the record.
+pub var picked_week: Int? = none
+
 pub live selected_pot = @garden.pot(@selected)
 
-fn new_season() -> Garden {
-  var season = Garden(first_forecast)
+fn new_season(take forecast: Forecast) -> Garden {
+  var season = Garden(forecast)
   season.skip_to_next(opening_hour)
   season
+}
+
+pub fn start_season() {
+  @garden = new_season(shuffled_forecast(Random.below(1_000_000)))
+  @hours_back = 0
+  @picked_week = none
+  @is_playing = true
 }
 
 task keep_time {
@@ -54,14 +64,24 @@ pub fn toggle_playing() {
   @is_playing = not @is_playing and not @garden.is_over()
 }
 
+pub fn pause() { @is_playing = false }
+
 pub fn look_back(hours: Int) {
-  @is_playing = false
+  pause()
   @hours_back = hours.clamp(0, @selected_pot.recent.size - 1)
 }
 
 pub fn set_pace(chosen: Pace) { @pace = chosen }
 pub fn set_vent(vent: Vent) { @garden.vent = vent }
-pub fn select(kind: Kind) { @selected = kind }
+
+pub fn select(kind: Kind) {
+  @selected = kind
+  @picked_week = none
+}
+
+pub fn toggle_week(week: Int) {
+  @picked_week = if @picked_week == week { none } else { week }
+}
 
 pub fn set_shade(shade: Shade) {
   @garden.set_care(@selected, Care { ..@selected_pot.care, shade })

@@ -11,7 +11,7 @@ import ./leaf_shapes
 import ./rosette { Blade, Rosette }
 
 pub view Diary(plant: Plant) {
-  var picked: Int? = none
+  live picked = game.picked_week
   live kind = plant.kind()
 
   // Until a week is picked, the note is about the latest.
@@ -41,7 +41,7 @@ pub view Diary(plant: Plant) {
             number={number}
             week={plant.past_weeks.get(number)}
             is_picked={@picked == number}
-            on.press={@picked = if @picked == number { none } else { number }}
+            on.press={game.toggle_week(number)}
           />
         }
       </div>

@@ -1,0 +1,62 @@
+import test_tabs { BrowserTab, css, open_tab, wait }
+
+with test_tabs
+
+fn bulletin(tab: BrowserTab) -> Text { tab.texts(css(".bulletin p")).join("") }
+
+test "a week ends with a verdict on each plant, and the next week's weather" {
+  tab = open_tab("/")
+  expect bulletin(tab) == "This week: mild. Gentle sun, and cool, damp nights."
+  expect tab.count(css(".verdict")) == 0
+  for _ in 0..2 { tab.click("Finish week") }
+  expect bulletin(tab).starts_with("Coming up: sunny.")
+  expect tab.texts(css(".verdict strong"))
+    == ["Moonjar: Plump", "Turncoat: Plump", "Tippler: Scorched", "Thimble: Scorched"]
+  expect tab.texts(css(".verdict small"))
+    == ["It made 70 sugar.", "It made 56 sugar.", "Give it more shade.", "Give it more shade."]
+
+  tab.click(css(".verdict", text: "Thimble: ScorchedGive it more shade."))
+  expect tab.is_visible("Shade Thimble")
+  tab.click("Start week 3")
+  wait(1s)
+  expect tab.count(css(".verdict")) == 0 and bulletin(tab).starts_with("This week: sunny.")
+}
+
+test "a plant flowers in its ninth plump week, with a bell for each" {
+  tab = open_tab("/")
+  tab.click(css(".label.thimble"))
+  tab.click("Linen")
+  tab.click("Twice")
+  for _ in 0..8 { tab.click("Finish week") }
+  expect tab.count(css(".flowers")) == 0
+  tab.click("Finish week")
+  expect tab.count(css(".flowers.thimble .bell")) == 9
+  expect tab.is_visible("9 plump weeks. It's in flower.")
+
+  // Left alone, Moonjar has 8 plump weeks, Turncoat 6 and Tippler 2.
+  for _ in 0..3 { tab.click("Finish week") }
+  expect bulletin(tab) == "The season is over. Thimble flowered, with 28 of 48 weeks plump."
+}
+
+test "another season starts with new plants and the weeks in a new order" {
+  tab = open_tab("/")
+  first_weeks = tab.texts(css(".forecast li"))
+  for _ in 0..12 { tab.click("Finish week") }
+  expect bulletin(tab).starts_with("The season is over. None flowered")
+  tab.click(css(".week:nth-of-type(5)"))
+  tab.click("Grow another season")
+  expect tab.count(css(".leaf[data-week]")) == 0 and tab.count(css(".faded")) == 0
+  expect tab.is_visible("Week 1, night 2") and tab.is_visible("Pause")
+  expect tab.texts(css(".forecast li")) != first_weeks
+}
+
+test "starting over in the middle of a season asks first" {
+  tab = open_tab("/")
+  tab.click("Finish week")
+  tab.click("Start over")
+  tab.click("Keep growing")
+  expect tab.is_visible("Week 2, night 1")
+  tab.click("Start over")
+  tab.click("Start a new season")
+  expect tab.is_visible("Week 1, night 2")
+}
