@@ -1,4 +1,6 @@
 // The page's state, and everything that changes it.
+import storage
+
 import ./rules/air { Shade, Vent }
 import ./rules/calendar
 import ./rules/garden { Forecast, Garden, first_forecast, shuffled_forecast }
@@ -13,8 +15,13 @@ pub table Pace | title: Str | hour_takes: Duration {
   fast         | "Fast"     | 160ms
 }
 
-pub var garden = new_season(first_forecast)
-pub var is_playing = true
+// If another tab changes the garden, this one stops its clock, so that time doesn't run double.
+live saved = storage.slot("windowsill", new_season(first_forecast), on.outside_change: stand_by())
+
+pub live garden = @saved.value
+
+// Someone who comes back finds the clock stopped, and the plants as they were left.
+pub var is_playing = @saved.found is none
 pub var pace = Pace.slow
 pub var selected = Kind.moonjar
 
@@ -33,10 +40,15 @@ fn new_season(take forecast: Forecast) -> Garden {
 }
 
 pub fn start_season() {
-  @garden = new_season(shuffled_forecast(Random.below(1_000_000)))
+  @saved.set(new_season(shuffled_forecast(Random.below(1_000_000))))
+  stand_by()
+  @is_playing = true
+}
+
+fn stand_by() {
+  @is_playing = false
   @hours_back = 0
   @picked_week = none
-  @is_playing = true
 }
 
 task keep_time {
@@ -52,7 +64,7 @@ task keep_time {
 // The clock waits at the end of each week, so that the gardener can plan for the next.
 fn skip_to_next(period: Int) {
   @hours_back = 0
-  @garden.skip_to_next(period)
+  @saved.change(it => it.skip_to_next(period))
   if @garden.is_between_weeks() { @is_playing = false }
 }
 
@@ -72,7 +84,7 @@ pub fn look_back(hours: Int) {
 }
 
 pub fn set_pace(chosen: Pace) { @pace = chosen }
-pub fn set_vent(vent: Vent) { @garden.vent = vent }
+pub fn set_vent(vent: Vent) { @saved.change(it => it.vent = vent) }
 
 pub fn select(kind: Kind) {
   @selected = kind
@@ -83,12 +95,15 @@ pub fn toggle_week(week: Int) {
   @picked_week = if @picked_week == week { none } else { week }
 }
 
-pub fn set_shade(shade: Shade) {
-  @garden.set_care(@selected, Care { ..@selected_pot.care, shade })
+pub fn set_shade(shade: Shade) { set_care(Care { ..@selected_pot.care, shade }) }
+pub fn set_watering(watering: Watering) { set_care(Care { ..@selected_pot.care, watering }) }
+
+fn set_care(care: Care) {
+  kind = @selected
+  @saved.change(it => it.set_care(kind, care))
 }
 
-pub fn set_watering(watering: Watering) {
-  @garden.set_care(@selected, Care { ..@selected_pot.care, watering })
+pub fn pour() {
+  kind = @selected
+  @saved.change(it => it.pour(kind))
 }
-
-pub fn pour() { @garden.pour(@selected) }

@@ -1,4 +1,5 @@
 // The air at a leaf, which follows from the weather, the hour, the window and the shade.
+import json { Json }
 import ./calendar { Hour }
 
 // Each week has one kind of weather. sun is the light at noon, and low is the night's low in °C.
@@ -11,6 +12,8 @@ pub table Weather | title: Str | sun: Int | day_dryness: Int | night_dryness: In
   frosty          | "Frost"    | 7        | 3                | 2                  | -3
 }
 
+pub Weather is Json
+
 // How far the window is open at night. It lets in fresh carbon, and a share of the weather too.
 pub table Vent | title: Str | carbon: Int | outside_percent: Int {
   shut         | "Shut"     | 3           | 0
@@ -18,16 +21,22 @@ pub table Vent | title: Str | carbon: Int | outside_percent: Int {
   wide         | "Wide"     | 7           | 100
 }
 
+pub Vent is Json
+
 pub table Shade | title: Str | light_percent: Int {
   bare          | "None"     | 100
   gauze         | "Gauze"    | 65
   linen         | "Linen"    | 35
 }
 
+pub Shade is Json
+
 pub type Level = Int where 0 <= it <= 15
 
 // carbon is how many units open pores can take from this air in an hour.
 pub data Air { light: Level, carbon: Level, dryness: Level, celsius: Int }
+
+pub Air is Json
 
 const room = Air { light: 0, carbon: 8, dryness: 2, celsius: 19 }
 

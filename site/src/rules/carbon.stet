@@ -1,4 +1,5 @@
 // Where a plant's carbon is. Every unit that it has ever breathed in is counted here.
+import json { Json }
 import ./kinds { Kind }
 
 pub const carbon_per_sugar = 6
@@ -19,6 +20,8 @@ pub type Carbon {
   claim @breathed == @acid + @loose + 6 * @sugar
   claim 0 <= @loose < 6
 
+pub Carbon is Json
+
 pub fn Carbon.new(kind: Kind) -> Carbon { Carbon { kind } }
 
 // Stores as much of the offered carbon as there's room for, and returns how much that was.
@@ -35,6 +38,8 @@ pub fn Carbon.store(edit self, offered: Size) -> Int {
 
 // What an hour of light did.
 pub data Harvest { from_store: Int = 0, from_air: Int = 0, sugar: Int = 0 }
+
+pub Harvest is Json
 
 // Each unit of light works one unit of carbon into sugar. The store is used first, and then
 // whatever the open pores offer.

@@ -1,4 +1,5 @@
 // The whole windowsill, through one season.
+import json { Json }
 import random
 import ./air { Vent, Weather }
 import ./calendar { Hour, hours_a_season, weeks_a_season }
@@ -31,6 +32,9 @@ pub type Garden {
   claim @pots.size == 4
   claim every i, pot in @pots { Int(pot.plant.kind()) == i }
   claim every pot in @pots { pot.plant.past_weeks.size == @hour / 168 }
+  claim every pot in @pots { pot.recent.size == min(@hour, 48) }
+
+pub Garden is Json
 
 pub fn Garden.new(take forecast: Forecast) -> Garden {
   Garden { forecast, pots: [Pot(:moonjar), Pot(:turncoat), Pot(:tippler), Pot(:thimble)] }

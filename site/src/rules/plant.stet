@@ -1,4 +1,5 @@
 // One plant, and what an hour does to it.
+import json { Json }
 import ./air { Air }
 import ./carbon { Carbon, Harvest, carbon_per_sugar }
 import ./kinds { Kind }
@@ -23,6 +24,8 @@ pub data Reading {
   week_sugar: Int,
 }
 
+pub Reading is Json
+
 pub fn Reading.breathed(self) -> Int { @stored + @harvest.from_air }
 
 pub type Plant {
@@ -33,6 +36,8 @@ pub type Plant {
 }
   // The weeks in the record add up to just the sugar that the plant has made.
   claim @past_weeks.sum(week => week.sugar) + @this_week.sugar == @carbon.sugar
+
+pub Plant is Json
 
 pub fn Plant.new(kind: Kind) -> Plant {
   Plant { carbon: Carbon(kind), water: Water { soil: 0, reserve: 450 } }

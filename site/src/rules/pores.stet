@@ -1,4 +1,5 @@
 // How a plant decides whether to open its pores.
+import json { Json }
 import ./air { Air }
 import ./kinds { Kind }
 
@@ -22,6 +23,8 @@ pub table Pores      | is_open: Bool {
   too_cold           | false
   too_dry            | false
 }
+
+pub Pores is Json
 
 // A plant is told nothing but its own reserve and the air: not the time, and not what the gardener
 // has set.

@@ -1,4 +1,5 @@
 // A plant in its place on the sill, with the care that the gardener has chosen for it.
+import json { Json }
 import ./air { Shade, Vent, Weather }
 import ./calendar { Hour }
 import ./kinds { Kind }
@@ -10,6 +11,8 @@ pub table Watering | title: Str {
   twice_weekly     | "Twice"
   often            | "4 times"
 }
+
+pub Watering is Json
 
 // The can comes round at dusk, on these nights of the week.
 table is_due(watering: Watering, night: Int) -> Bool {
@@ -23,12 +26,16 @@ pub const hours_remembered = 48
 
 pub data Care { watering: Watering = :weekly, shade: Shade = :bare }
 
+pub Care is Json
+
 pub type Pot {
   pub readonly plant: Plant,
   pub care: Care = Care {},
   // The latest hours, oldest first.
   pub readonly recent: List<Reading> = [],
 }
+
+pub Pot is Json
 
 pub fn Pot.new(kind: Kind) -> Pot { Pot { plant: Plant(kind) } }
 

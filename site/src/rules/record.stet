@@ -1,4 +1,5 @@
 // What a week was like for a plant, and the kind of leaves that it grows because of that.
+import json { Json }
 import ./kinds { Kind }
 
 pub table Growth | title: Str {
@@ -26,6 +27,8 @@ pub data Week {
   // Days that ended with a sugar's worth of acid still in the store.
   dim_days: Int = 0,
 }
+
+pub Week is Json
 
 pub const parching_hours = 36
 pub const rotting_hours = 100

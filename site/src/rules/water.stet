@@ -1,4 +1,5 @@
 // A plant's water, which goes from the can to the soil, up into the leaves and out to the air.
+import json { Json }
 import ./pores { Reserve, full_reserve }
 
 pub const full_pot = 600
@@ -10,6 +11,8 @@ pub const sodden = 200
 pub type Soil = Int where 0 <= it <= full_pot
 
 pub data Water { soil: Soil, reserve: Reserve }
+
+pub Water is Json
 
 pub fn Water.is_sodden(self) -> Bool { @soil >= sodden }
 

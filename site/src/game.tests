@@ -1,0 +1,75 @@
+import test_tabs { BrowserTab, css, open_tab, wait }
+
+with test_tabs
+
+fn time(tab: BrowserTab) -> Text { tab.texts(css(".time > *")).join(" ") }
+
+test "a reload keeps the plants, their care and the hour, with the clock stopped" {
+  tab = open_tab("/")
+  tab.click("Gauze")
+  tab.click("Wide")
+  tab.click("Finish week")
+  tab.click("Play")
+  wait(2500ms)
+  tab.click("Pause")
+  before = tab.screen()
+  tab.click("Play")
+  tab.reload()
+  wait(1m)
+  expect time(tab) == "21:00 Week 2, night 1"
+  expect tab.screen() == before
+}
+
+test "two tabs share one garden, and its clock never runs double" {
+  first = open_tab("/")
+  wait(900ms)
+  second = open_tab("/")
+  second.click("Play")
+  wait(8100ms)
+  expect time(first) == "09:00 Week 1, day 2" and time(second) == time(first)
+
+  first.click("Linen")
+  second.click("Twice")
+  expect first.texts(css(".care [aria-pressed=true]")) == ["Twice", "Linen", "Ajar"]
+}
+
+test "a tab that's looking back copes with a new season from another" {
+  first = open_tab("/")
+  first.click("Finish week")
+  first.type("Look back", "-47")
+  second = open_tab("/")
+  second.click("Start over")
+  second.click("Start a new season")
+  expect first.count(css(".acid .filled")) == 20
+}
+
+test "a saved garden that breaks a rule is refused" {
+  tab = open_tab("/")
+  tab.click("To dawn")
+  honest = tab.stored(:local, "windowsill") else panic("nothing was saved")
+
+  // The Moonjar has breathed 120 carbon, holds 60 and has made 10 sugar.
+  (true_text, false_text) = each(
+    (`"breathed":120,"acid":60`, `"breathed":133,"acid":73`),
+    (`"breathed":120`, `"breathed":59`),
+    (`"hour":36`, `"hour":3`),
+    ("{honest}", "not a garden"),
+  )
+  expect honest.contains(true_text)
+  tab.store(:local, "windowsill", honest.replace(true_text, false_text))
+  tab.reload()
+  expect time(tab) == "22:00 Week 1, night 2"
+}
+
+test "the garden goes on growing when the browser can't save it" {
+  tab = open_tab("/")
+  tab.set_storage_full(true)
+  tab.click("To dawn")
+  tab.click("To dusk")
+  expect time(tab) == "18:00 Week 1, night 3"
+}
+
+test "no run of clicks makes the page panic" {
+  set_time_limit(120s)
+  open_tab("/").run_random_steps(150)
+}
