@@ -49,6 +49,7 @@ html, body { background: #0e1322 }
 
 h1, h2, h3 { font-family: var(--font-heading); font-weight: 400; letter-spacing: 0 }
 h1 { margin: 0; font-size: 1.7rem }
+.page > header p { margin: 0; font-size: 0.85rem; color: var(--muted-foreground) }
 h1 em { color: var(--carbon) }
 
 .page > header {
@@ -60,8 +61,8 @@ h1 em { color: var(--carbon) }
   padding: 0.75rem 0;
 }
 
-button:not(.primary, .plain, .ghost, [role="tab"], .segmented *), .segmented { background-color: var(--muted) }
-button:not(.primary, .plain, [role="tab"], :disabled, [aria-pressed="true"]):hover { background-color: var(--accent) }
+button:not(.primary, .danger, .plain, .link, .ghost, [role="tab"], .segmented *), .segmented { background-color: var(--muted) }
+button:not(.primary, .danger, .plain, .link, [role="tab"], :disabled, [aria-pressed="true"]):hover { background-color: var(--accent) }
 .segmented [aria-pressed="true"] { background: #dfe6f7; color: var(--background) }
 
 main { display: grid; grid-template-columns: minmax(0, 7fr) minmax(0, 5fr); gap: 1rem }

@@ -1,11 +1,15 @@
 // Plants That Breathe at Night: a windowsill of succulents to keep through a season.
 import widgets/dialog
 import widgets/tooltips
+import ./commands
 import ./game
+import ./rules/calendar { weeks_a_season }
+import ./rules/plant { weeks_to_flower }
 import ./views/care { Care }
 import ./views/clock { Clock }
 import ./views/diary { Diary }
 import ./views/forecast { Forecast }
+import ./views/guide { Guide }
 import ./views/labels { Labels }
 import ./views/leaf_panel { LeafPanel }
 import ./views/report { Bulletin, Verdicts }
@@ -25,9 +29,22 @@ fn start_over() {
 }
 
 view Page() {
-  <div class="page dark {game.pace.name}">
+  var shows_guide = false
+
+  fn open_guide() {
+    game.pause()
+    @shows_guide = true
+  }
+
+  <div class="page dark {game.pace.name}" on.keydown={commands.press(event)}>
     <header>
-      <h1>"Plants that breathe " <em>"at night"</em></h1>
+      <hgroup>
+        <h1>"Plants that breathe " <em>"at night"</em></h1>
+        <p>
+          "Give each one {weeks_to_flower} plump weeks out of {weeks_a_season}, and it will flower. "
+          <button class="link" on.click={open_guide()}>"How it works"</button>
+        </p>
+      </hgroup>
       <Clock/>
     </header>
     <main>
@@ -49,6 +66,7 @@ view Page() {
       </p>
       <button class="small" on.click={await start_over()}>"Start over"</button>
     </footer>
+    if @shows_guide { <Guide on.close={@shows_guide = false}/> }
     <LeafPaints/>
     <dialog.ConfirmDialog/>
     <tooltips.Tooltips/>

@@ -71,3 +71,39 @@ test "carbon drifts to the plants only while their pores are open" {
   tab.click("To dusk")
   expect tab.count(css(".sill .breath")) == 0
 }
+
+test "the guide stops the clock, and explains every kind of leaf" {
+  tab = open_tab("/")
+  tab.click("How it works")
+  wait(1m)
+  expect tab.texts(css(".guide li strong"))
+    == ["Plump", "Stunted", "Scorched", "Floppy", "Soggy", "Parched"]
+  tab.press("f")
+  tab.press("escape")
+  expect tab.count(css(".guide")) == 0 and time(tab) == "22:00 Week 1, night 2"
+}
+
+test "the keys do what the guide says" {
+  tab = open_tab("/")
+  tab.press("p")
+  expect tab.is_visible("Play")
+  tab.press("d")
+  expect time(tab) == "06:00 Week 1, day 2"
+  tab.press("f")
+  expect time(tab) == "18:00 Week 2, night 1"
+  for i, name in ["Moonjar", "Turncoat", "Tippler", "Thimble"] {
+    tab.press("{i + 1}")
+    expect tab.is_visible("Shade {name}") and tab.is_visible("The soil is dry.")
+    tab.press("w")
+    expect tab.is_visible("The soil is sodden.")
+  }
+}
+
+test "the keys can't restart a season that's over" {
+  tab = open_tab("/")
+  for _ in 0..12 { tab.press("f") }
+  ended = tab.screen()
+  for key in ["p", "d", "f", "w"] { tab.press(key) }
+  wait(1m)
+  expect tab.screen() == ended and time(tab) == "18:00 Season over"
+}

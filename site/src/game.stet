@@ -104,6 +104,7 @@ fn set_care(care: Care) {
 }
 
 pub fn pour() {
+  if @garden.is_over() { return }
   kind = @selected
   @saved.change(it => it.pour(kind))
 }

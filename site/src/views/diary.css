@@ -12,10 +12,9 @@ p { margin: 0 }
 .week { display: grid; justify-items: center; align-content: start; gap: 0; padding: 0.3rem 0; border-radius: 8px; font-size: 0.78rem }
 .week:enabled:hover { background: var(--muted) }
 .week[aria-pressed="true"] { background: var(--accent); box-shadow: inset 0 0 0 1px var(--primary) }
-.week svg { width: 100%; height: 4.6rem }
+.week :global(svg) { width: 100%; height: 4.6rem }
 .week small { font-size: 0.72rem; color: var(--muted-foreground) }
 .week span { color: var(--growth) }
-.unborn { fill: none; stroke: var(--muted-foreground); stroke-width: 1.5; stroke-dasharray: 4 5 }
 
 .note { min-height: 3em; line-height: 1.5 }
 em { color: var(--primary); font-style: normal }

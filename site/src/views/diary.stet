@@ -7,8 +7,7 @@ import ../rules/carbon { Carbon }
 import ../rules/kinds { Kind }
 import ../rules/plant { Plant, weeks_to_flower }
 import ../rules/record { Week }
-import ./leaf_shapes
-import ./rosette { Blade, Rosette }
+import ./rosette { Rosette, Specimen }
 
 pub view Diary(plant: Plant) {
   live picked = game.picked_week
@@ -75,16 +74,7 @@ view WeekButton(kind: Kind, number: Int, week: Week?, is_picked: Bool, on.press)
   live growth = week.map(past => past.growth(kind))
 
   <button class="plain week" disabled={week is none} aria-pressed={is_picked} on.click={on.press()}>
-    <svg viewBox="-36 -122 72 126" aria-hidden="true">
-      if @growth is some(grown) {
-        build = leaf_shapes.build(grown)
-        <g transform="rotate(-90) scale({0.95 * build.length} {build.width})">
-          <Blade kind={kind} growth={grown}/>
-        </g>
-      } else {
-        <path class="unborn" d={leaf_shapes.outline(kind)} transform="rotate(-90) scale(0.95 1)"/>
-      }
-    </svg>
+    <Specimen kind={kind} growth={@growth}/>
     <small>"Week {number + 1}"</small>
     if @growth is some(grown) { <span class={grown.name}>{grown.title}</span> }
   </button>

@@ -24,6 +24,8 @@
 .markings.soggy { stroke: #1c170e99; stroke-width: 9 }
 .markings.parched { stroke: #6b5232aa; stroke-width: 2.5 }
 
+.unborn { fill: none; stroke: var(--muted-foreground); stroke-width: 1.5; stroke-dasharray: 4 5 }
+
 .leaf { transition: opacity 0.2s }
 .faded { opacity: 0.13 }
 

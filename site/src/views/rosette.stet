@@ -43,13 +43,28 @@ table markings(growth: Growth) -> Str {
   :parched           => "M40 -6 q12 -8 22 -2 t22 2 M40 6 q12 8 22 2 t22 -2 M50 0 H94"
 }
 
-pub view Blade(kind: Kind, growth: Growth) {
+view Blade(kind: Kind, growth: Growth) {
   <path
     class="blade {kind.name} {growth.name}"
     d={leaf_shapes.outline(kind)}
     fill="url(#paint-{Int(kind)}-{Int(growth)})"
   />
   <path class="markings {growth.name}" d={markings(growth)}/>
+}
+
+// One leaf by itself, upright. With no growth, it's the outline of a leaf that's still to come.
+pub view Specimen(kind: Kind, growth: Growth?) {
+  live build = leaf_shapes.build(growth else :plump)
+
+  <svg viewBox="-36 -122 72 126" aria-hidden="true">
+    <g transform="rotate(-90) scale({0.95 * @build.length} {@build.width})">
+      if growth is some(grown) {
+        <Blade kind={kind} growth={grown}/>
+      } else {
+        <path class="unborn" d={leaf_shapes.outline(kind)}/>
+      }
+    </g>
+  </svg>
 }
 
 // A flower stalk, with a bell for each plump week.
