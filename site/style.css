@@ -68,11 +68,24 @@ button:not(.primary, .danger, .plain, .link, [role="tab"], :disabled, [aria-pres
 main { display: grid; grid-template-columns: minmax(0, 7fr) minmax(0, 5fr); gap: 1rem }
 .card { padding: 0.8rem 1rem; border: 0; border-radius: var(--radius); background: var(--card); box-shadow: none }
 .scene { position: relative }
-.window { display: grid; gap: 0.5rem; align-content: start }
+.window { display: grid; grid-template-columns: minmax(0, 1fr); gap: 0.5rem; align-content: start }
 
 .page > footer { display: flex; align-items: center; justify-content: space-between; gap: 1rem; margin-top: 1rem }
 .page > footer p { margin: 0; font-size: 0.8rem; color: var(--muted-foreground) }
 .page > footer button { flex: none }
+
+@media (width < 62rem) {
+  main { grid-template-columns: minmax(0, 1fr) }
+
+  /* The clock stays in reach while the page scrolls. */
+  .page > header { display: contents }
+  .page > header hgroup { padding-top: 0.75rem }
+}
+
+@media (width < 40rem) {
+  .page { padding-inline: 0.6rem }
+  .card { padding-inline: 0.7rem }
+}
 
 @media (prefers-reduced-motion: reduce) {
   .page * { animation: none !important; transition: none !important }

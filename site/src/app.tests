@@ -107,3 +107,12 @@ test "the keys can't restart a season that's over" {
   wait(1m)
   expect tab.screen() == ended and time(tab) == "18:00 Season over"
 }
+
+test "the page fits a phone, a tablet and a laptop" {
+  tab = open_tab("/")
+  tab.click("Finish week")
+  for width in [340, 700, 1000, 1400] {
+    tab.resize(width, 800)
+    expect not tab.overflows_horizontally(css("html"))
+  }
+}

@@ -6,3 +6,15 @@
 /* These keep their width when their words change, so that nothing moves under the pointer. */
 .play { min-width: 5.8rem }
 .twilight { min-width: 7rem }
+
+@media (width < 62rem) {
+  .clock { position: sticky; top: 0; z-index: 1; padding: 0.5rem 0; background: var(--background) }
+  .time { margin-inline-end: auto }
+}
+
+@media (width < 40rem) {
+  .clock { display: grid; grid-template-columns: 1fr 1fr 1fr; gap: 0.35rem }
+  .time { grid-area: 1 / 1 / 2 / 3; display: flex; align-items: baseline; gap: 0.5rem }
+  .clock :global(.segmented) { grid-area: 1 / 3 }
+  .clock > button { min-width: 0; padding-inline: 0.3rem; font-size: 0.85rem }
+}

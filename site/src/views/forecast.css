@@ -22,5 +22,7 @@ span { font-size: 0.68rem; white-space: nowrap; color: var(--muted-foreground) }
 [aria-current="true"] span { color: var(--foreground) }
 
 @media (width < 40rem) {
-  .forecast { grid-template-columns: repeat(6, 1fr) }
+  /* There's only room for the icons, but a screen reader still gets the names. */
+  li { position: relative; padding: 0.4rem 0 }
+  span { position: absolute; overflow: hidden; width: 1px; clip-path: inset(50%) }
 }

@@ -20,3 +20,7 @@ text { font-size: 11px }
 .of-water { fill: var(--water) }
 .open { fill: var(--breath); shape-rendering: crispEdges }
 .made { fill: var(--sugar) }
+
+@media (width < 40rem) {
+  text { font-size: 12px }
+}
