@@ -52,7 +52,7 @@ fn about_light(reading: Reading) -> Text {
 
 table dryness_word(dryness: Int) -> Str {
   ..=2  => "damp"
-  3..=4 => "fresh"
+  3..=4 => "mild"
   5..=6 => "dry"
   else  => "very dry"
 }

@@ -33,7 +33,7 @@ pub view Cutaway(kind: Kind, reading: Reading) {
   <svg
     class="cutaway {kind.name}"
     class.lit={reading.air.light > 0}
-    viewBox="0 0 {picture_width} 286"
+    viewBox="0 0 {picture_width} 296"
     role="img"
     aria-label="Inside a {kind.title} leaf"
   >
@@ -133,7 +133,7 @@ view Captions(last_x: Int, is_open: Bool) {
     <text class="of-sugar" x="62" y="258">"make 1 sugar"</text>
     <text class="of-carbon" x={last_x + 62} y="44">"Acid store"</text>
     <text class="of-water" x={last_x + 78} y="227">"Water"</text>
-    <text x={(first_column + last_x) / 2} y="278">
+    <text x={(first_column + last_x) / 2} y="288">
       if is_open { "Pores open" } else { "Pores shut" }
     </text>
   </g>

@@ -8,6 +8,7 @@ p { margin: 0; font-size: 0.9rem; line-height: 1.5; color: var(--muted-foregroun
 .of-water { color: var(--water) }
 
 .cycle, ul { display: grid; grid-template-columns: repeat(auto-fit, minmax(14rem, 1fr)); gap: 0.25rem 1.5rem; margin: 0; padding: 0 }
+ul { margin-top: 0.5rem; row-gap: 0.5rem }
 li { display: grid; grid-template-columns: 2.2rem 1fr; align-items: center; gap: 0.5rem; margin: 0; font-size: 0.85rem; line-height: 1.35; color: var(--muted-foreground) }
 strong { display: block; color: var(--growth) }
 .keys { display: block; columns: 2; column-gap: 2.5rem; font-size: 0.85rem }

@@ -24,6 +24,10 @@ figcaption { min-height: 2.8em; margin-top: 0.5rem; font-size: 0.92rem; line-hei
 dt { font-size: 0.75rem; color: var(--color) }
 dd { margin: 0; font-size: 1rem; font-variant-numeric: tabular-nums; white-space: nowrap }
 
+@media (width < 75rem) {
+  .leaf-panel { gap: 1rem; align-content: start }
+}
+
 @media (width < 40rem) {
   figcaption { min-height: 4.2em }
 }

@@ -1,14 +1,14 @@
 .rhythm { position: relative }
 svg { display: block; width: 100% }
 
-/* The plot takes 480 of the picture's 560 units. */
-input { position: absolute; inset: 0; width: calc(100% * 480 / 560); height: 100%; margin: 0; opacity: 0; cursor: ew-resize; touch-action: pan-y }
+input { position: absolute; inset: 0; width: 100%; height: 100%; margin: 0; opacity: 0; cursor: ew-resize; touch-action: pan-y }
 .rhythm:has(:focus-visible) { border-radius: 4px; outline: 2px solid var(--ring); outline-offset: 3px }
 
 .night, .day { shape-rendering: crispEdges }
+.plot { fill: #ffffff08 }
 .night { fill: #0e1430 }
 .day { fill: #2b4262 }
-.glare { fill: #8c4130 }
+.glare { --key: #a54a33; fill: var(--key) }
 .acid-bar { fill: var(--carbon); opacity: 0.85 }
 .reserve { fill: none; stroke: var(--water); stroke-width: 2.5; stroke-linejoin: round; filter: drop-shadow(0 0 1px #000) }
 .threshold { stroke: var(--water); stroke-dasharray: 2 4; opacity: 0.7 }
@@ -16,11 +16,16 @@ input { position: absolute; inset: 0; width: calc(100% * 480 / 560); height: 100
 
 text { font-size: 11px }
 .tick { fill: var(--muted-foreground) }
-.full { fill: var(--carbon) }
-.of-water { fill: var(--water) }
-.open { fill: var(--breath); shape-rendering: crispEdges }
-.made { fill: var(--sugar) }
+text.of-water { fill: #b9e3fd; stroke: #0e1430; stroke-width: 2.5; paint-order: stroke; font-size: 10px }
+.of-carbon { --key: var(--carbon) }
+.of-water { --key: var(--water) }
+.open { --key: var(--breath); fill: var(--key); shape-rendering: crispEdges }
+.made { --key: var(--sugar); fill: var(--key) }
+
+.legend { display: flex; flex-wrap: wrap; gap: 0 0.9rem; margin: 0.2rem 0 0; padding: 0; list-style: none }
+li { margin: 0; font-size: 0.75rem; color: var(--muted-foreground) }
+li::before { content: ""; display: inline-block; width: 0.6em; height: 0.6em; margin-inline-end: 0.35em; border-radius: 2px; background: var(--key) }
 
 @media (width < 40rem) {
-  text { font-size: 12px }
+  text, text.of-water { font-size: 13px }
 }

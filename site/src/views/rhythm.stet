@@ -20,22 +20,22 @@ fn height_of(amount: Int, full: Int) -> Int { plot_height * amount / full }
 pub view Rhythm(kind: Kind, recent: List<Reading>) {
   <div class="rhythm">
     <svg
-      viewBox="0 0 560 132"
+      viewBox="0 0 {plot_width} 134"
       role="img"
       aria-label="The last two days of {kind.title}'s store, water and pores"
     >
+      <rect class="plot" width={plot_width} height={plot_height}/>
       for i, reading in recent key i {
         hours_back = recent.size - 1 - i
         <g transform="translate({left_of(hours_back)} 0)">
           <HourColumn kind={kind} reading={reading} hour={game.garden.hour - 1 - hours_back}/>
         </g>
       }
-      <Threshold reserve={thirst} name="Thirsty"/>
-      if kind.plenty is some(plenty) { <Threshold reserve={plenty} name="Day breathing"/> }
+      <Threshold reserve={thirst} name="Thirsty below here"/>
+      if kind.plenty is some(plenty) {
+        <Threshold reserve={plenty} name="Day breathing above here"/>
+      }
       <polyline class="reserve" points={water_line(recent)}/>
-      <text class="full" x={plot_width + 6} y="10">"Full store"</text>
-      <text class="open" x={plot_width + 6} y="102">"Pores open"</text>
-      <text class="made" x={plot_width + 6} y="115">"Sugar made"</text>
       <rect
         class="cursor"
         x={left_of(game.hours_back)}
@@ -57,6 +57,13 @@ pub view Rhythm(kind: Kind, recent: List<Reading>) {
       on.input={game.look_back(-value)}
     />
   </div>
+  <ul class="legend">
+    <li class="of-carbon">"Acid store"</li>
+    <li class="of-water">"Water"</li>
+    <li class="open">"Pores open"</li>
+    <li class="made">"Sugar made"</li>
+    <li class="glare">"Burning"</li>
+  </ul>
 }
 
 view HourColumn(kind: Kind, reading: Reading, hour: Int) {
@@ -71,8 +78,10 @@ view HourColumn(kind: Kind, reading: Reading, hour: Int) {
   <rect class="acid-bar" x="1" y={plot_height - @height} width={hour_width - 2} height={@height}/>
   if reading.pores.is_open { <rect class="open" y="95" width={hour_width} height="6"/> }
   for i in 0..reading.harvest.sugar { <circle class="made" cx="5" cy={107 + 6 * i} r="2.6"/> }
-  if hour % calendar.hours_a_night == 0 {
-    <text class="tick" y="129">
+
+  // A label too near the right-hand edge would be cut off.
+  if hour % calendar.hours_a_night == 0 and hour + 3 < game.garden.hour {
+    <text class="tick" y="132">
       if calendar.is_night(hour) { "Dusk" } else { "Dawn" }
     </text>
   }
@@ -82,7 +91,7 @@ view Threshold(reserve: Int, name: Str) {
   live y = plot_height - height_of(reserve, full_reserve)
 
   <path class="threshold" d="M0 {@y} H{plot_width}"/>
-  <text class="of-water" x={plot_width + 6} y={@y + 4}>{name}</text>
+  <text class="of-water" x="4" y={@y + 12}>{name}</text>
 }
 
 fn water_line(recent: [Reading]) -> Text {

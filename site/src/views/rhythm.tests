@@ -22,11 +22,12 @@ test "the chart shows a Moonjar's first night and day" {
 
 test "the chart marks burning hours, and the reserve at which a plant switches" {
   tab = open_tab("/")
-  expect tab.count(css(".rhythm .glare")) == 0 and not tab.is_visible("Day breathing")
+  expect tab.count(css(".rhythm rect.glare")) == 0
+    and not tab.is_visible("Day breathing above here")
 
   // A Tippler's 36 run out at noon, and it can't bear the 8, 8, 7 and 6 that follow.
   tab.click(css(".label.tippler"))
-  expect tab.count(css(".rhythm .glare")) == 4 and tab.is_visible("Day breathing")
+  expect tab.count(css(".rhythm rect.glare")) == 4 and tab.is_visible("Day breathing above here")
 }
 
 test "looking back stops the clock and rewinds the leaf, until time moves on" {

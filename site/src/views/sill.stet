@@ -95,7 +95,9 @@ view PottedPlant(pot: Pot) {
     <g transform="translate(0 -6) scale(1.12)">
       <Rosette kind={@kind} growths={@growths} tilt={42.0}/>
     </g>
-    if pot.plant.is_flowering() { <Flowers kind={@kind} bells={pot.plant.plump_weeks()}/> }
+    if pot.plant.is_flowering() {
+      <g transform="scale(0.88)"><Flowers kind={@kind} bells={pot.plant.plump_weeks()}/></g>
+    }
     if pot.recent.last() is some(latest) and latest.pores.is_open { <Breath/> }
   </g>
 }
