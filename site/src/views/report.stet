@@ -4,6 +4,8 @@ import ../game
 import ../rules/advice
 import ../rules/garden { Garden }
 import ../rules/plant { Plant }
+import ../rules/pores
+import ../rules/record { Week }
 import ./forecast
 
 pub view Bulletin() {
@@ -63,12 +65,16 @@ view Verdict(plant: Plant) {
 
   <button class="plain verdict {growth.name}" on.click={game.select(kind)}>
     <strong><span class="name">"{kind.title}: "</span>{growth.title}</strong>
-    <small>
-      if advice.remedy(week, kind) is some(remedy) {
-        {remedy.tip}
-      } else {
-        "It made {week.sugar} sugar."
-      }
-    </small>
+    <small>{comment(week, plant)}</small>
   </button>
+}
+
+// A plump week can still leave a plant at the edge of thirst, which the next week would punish.
+fn comment(week: Week, plant: Plant) -> Text {
+  if advice.remedy(week, plant.kind()) is some(remedy) { return remedy.tip }
+  if plant.water.reserve < pores.thirst {
+    "But now it's thirsty."
+  } else {
+    "It made {week.sugar} sugar."
+  }
 }

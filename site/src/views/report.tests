@@ -60,3 +60,10 @@ test "starting over in the middle of a season asks first" {
   tab.click("Start a new season")
   expect tab.is_visible("Week 1, night 2")
 }
+
+test "a plump week that ends in thirst comes with a warning" {
+  tab = open_tab("/")
+  for _ in 0..10 { tab.click("Finish week") }
+  expect tab.texts(css(".label.turncoat .doing")) == ["Thirsty"]
+  expect tab.texts(css(".verdict"))[1] == "Turncoat: Plump But now it's thirsty."
+}
