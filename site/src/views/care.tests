@@ -15,7 +15,7 @@ test "watering and shade belong to one plant, and the window to all of them" {
     == ["It gets 35% of the sun.", "Up to 7 carbon an hour."]
   expect tab.count(css(".blind.linen")) == 1 and tab.count(css(".blind.bare")) == 3
 
-  tab.click(css(".potted.turncoat"))
+  tab.click(css(".potted.turncoat .damp"))
   expect tab.is_visible("Shade Turncoat")
   expect chosen(tab) == ["Once", "None", "Wide"]
 }

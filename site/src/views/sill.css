@@ -1,8 +1,11 @@
-.sill { display: block; width: 100%; border-radius: var(--radius) var(--radius) 0 0 }
-.paint { fill: #e9e0cd }
-.board { fill: #c9a678 }
-.edge { fill: #9c7950 }
-.dusk { fill: #171c40; transition: opacity var(--hour) linear }
+.sill { position: relative; overflow: hidden; border-radius: var(--radius) var(--radius) 0 0 }
+svg { display: block; width: 100% }
+.foliage { position: absolute; inset: 0; pointer-events: none; will-change: transform }
+
+.paint { fill: color-mix(in srgb, #e9e0cd var(--daylight), #555876) }
+.board { fill: color-mix(in srgb, #c9a678 var(--daylight), #54495a) }
+.edge { fill: color-mix(in srgb, #9c7950 var(--daylight), #3d3548) }
+.paint, .board, .edge { transition: fill var(--hour) linear }
 
 .fanlight { fill: #cfe4ff22; stroke: color-mix(in srgb, #cfc3a9 var(--daylight), #9a99ab); stroke-width: 4; transition: transform 0.5s }
 .ajar .fanlight { transform: scale(1.02, 0.6) }
@@ -31,7 +34,7 @@
 .weave { stroke: #5a4a2a33; stroke-width: 200; stroke-dasharray: 1 5 }
 .hem { fill: #8a6f48 }
 
-.potted { cursor: pointer }
+.potted { cursor: pointer; pointer-events: auto }
 .moonjar { --clay: #b9694a }
 .turncoat { --clay: #d9cdb6 }
 .tippler { --clay: #c98f45 }

@@ -2,7 +2,9 @@
 import ../game
 import ../rules/air { Shade, Vent }
 import ../rules/calendar
+import ../rules/kinds { Kind }
 import ../rules/pot { Pot }
+import ../rules/record { Growth }
 import ../rules/water
 import ./rosette { Flowers, Rosette }
 import ./sky { Sky }
@@ -13,39 +15,36 @@ pub view Sill() {
   live hour = game.garden.hour
   live vent = if calendar.is_night(@hour) { game.garden.vent } else { Vent.shut }
 
-  <svg
-    class="sill"
-    viewBox="0 0 800 400"
-    role="img"
-    aria-label="Four succulents on a windowsill"
-    style.--daylight="{100.0 * sky.daylight(@hour)}%"
-  >
-    <Sky hour={@hour} weather={game.garden.weather()}/>
-    for i, pot in game.garden.pots key i { <Blind pane={i} shade={pot.care.shade}/> }
-    <Frame/>
-    <rect
-      class="dusk"
-      width="800"
-      height="400"
-      mask="url(#woodwork)"
-      style.opacity={0.6 * (1.0 - sky.daylight(@hour))}
-    />
-    <Fanlights vent={@vent}/>
-    for i, pot in game.garden.pots key i {
-      <g transform="translate({pane_width * i + pane_width / 2} 280)"><PottedPlant pot={pot}/></g>
-    }
-  </svg>
+  <div class="sill" role="img" aria-label="Four succulents on a windowsill">
+    <svg viewBox="0 0 800 400" style.--daylight="{100.0 * sky.daylight(@hour)}%">
+      <Sky hour={@hour} weather={game.garden.weather()}/>
+      for i, pot in game.garden.pots key i { <Blind pane={i} shade={pot.care.shade}/> }
+      <Frame/>
+      <Fanlights vent={@vent}/>
+      for i, pot in game.garden.pots key i { <Flowerpot pot={pot}/> }
+    </svg>
+
+    // The leaves change only once a week. On a layer of their own, they aren't repainted with the
+    // sky.
+    <svg class="foliage" viewBox="0 0 800 400">
+      for i, pot in game.garden.pots key i {
+        <Crown
+          kind={pot.plant.kind()}
+          growths={pot.plant.growths()}
+          bells={if pot.plant.is_flowering() { pot.plant.plump_weeks() } else { 0 }}
+        />
+      }
+    </svg>
+  </div>
 }
 
-// The frame is one shape, with a hole for each fanlight and each pane.
-const woodwork = "M0 0 H800 V400 H0Z"
-  + List
-    .filled_by(4, i => "M{pane_width * i + 7} 12 v40 h186 v-40Z m0 50 v256 h186 v-256Z")
-    .join(" ")
+// A fanlight, and the pane below it.
+fn openings(pane: Int) -> Text {
+  "M{pane_width * pane + 7} 12 v40 h186 v-40Z m0 50 v256 h186 v-256Z"
+}
 
 view Frame() {
-  <mask id="woodwork"><path d={woodwork} fill="white"/></mask>
-  <path class="paint" d={woodwork}/>
+  <path class="paint" d="M0 0 H800 V400 H0Z {List.filled_by(4, openings).join(" ")}"/>
   <rect class="board" y="330" width="800" height="56"/>
   <rect class="edge" y="386" width="800" height="14"/>
 }
@@ -75,31 +74,48 @@ view Blind(pane: Int, shade: Shade) {
   </g>
 }
 
-// The origin is at the middle of the soil.
-view PottedPlant(pot: Pot) {
-  live kind = pot.plant.kind()
-  live growths = pot.plant.growths()
+// Puts its children at the middle of a pot's soil. A click on them picks that plant, as the labels
+// below the sill also do for the keyboard.
+view InPot(kind: Kind, children: view()) {
+  <g
+    class="potted {kind.name}"
+    role="presentation"
+    transform="translate({pane_width * Int(kind) + pane_width / 2} 280)"
+    on.click={game.select(kind)}
+  >
+    children()
+  </g>
+}
 
-  // The labels below the sill do the same job for the keyboard.
-  <g class="potted {@kind.name}" role="presentation" on.click={game.select(@kind)}>
+const pot_side = "M-56 4 L-43 76 A43 14 0 0 0 43 76 L56 4Z"
+
+view Flowerpot(pot: Pot) {
+  live kind = pot.plant.kind()
+
+  <InPot kind={@kind}>
     <ellipse class="shadow" class.selected={game.selected == @kind} cy="84" rx="62" ry="15"/>
-    <path class="clay" d="M-56 4 L-43 76 A43 14 0 0 0 43 76 L56 4Z"/>
+    <path class="clay" d={pot_side}/>
     <path
       class="damp"
-      d="M-56 4 L-43 76 A43 14 0 0 0 43 76 L56 4Z"
+      d={pot_side}
       style.opacity={F64(pot.plant.water.soil) / F64(water.full_pot)}
     />
     <path class="shine" d="M-47 30 L-38 74 l9 4 L-35 34Z"/>
     <path class="clay rim" d="M-60 0 v13 A60 24 0 0 0 60 13 V0 A60 24 0 0 0 -60 0Z"/>
     <ellipse class="soil" rx="54" ry="20"/>
-    <g transform="translate(0 -6) scale(1.12)">
-      <Rosette kind={@kind} growths={@growths} tilt={42.0}/>
-    </g>
-    if pot.plant.is_flowering() {
-      <g transform="scale(0.88)"><Flowers kind={@kind} bells={pot.plant.plump_weeks()}/></g>
-    }
     if pot.recent.last() is some(latest) and latest.pores.is_open { <Breath/> }
-  </g>
+  </InPot>
+}
+
+view Crown(kind: Kind, growths: List<Growth>, bells: Int) {
+  <InPot kind={kind}>
+    <g transform="translate(0 -6) scale(1.12)">
+      <Rosette kind={kind} growths={growths} tilt={42.0}/>
+    </g>
+    if bells > 0 {
+      <g transform="scale(0.88)"><Flowers kind={kind} bells={bells}/></g>
+    }
+  </InPot>
 }
 
 // Specks of carbon that drift in to a plant while its pores are open.
