@@ -47,7 +47,8 @@ fn about_light(reading: Reading) -> Text {
   }
 
   made = if harvest.sugar > 0 { ", and finished {harvest.sugar} sugar" } else { "" }
-  "Light took {used} carbon from {source}{made}."
+  burn = if reading.glare > 0 { " The rest burned." } else { "" }
+  "Light took {used} carbon from {source}{made}.{burn}"
 }
 
 table dryness_word(dryness: Int) -> Str {

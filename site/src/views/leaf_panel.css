@@ -5,7 +5,7 @@ hgroup p { margin: 0; font-size: 0.82rem; color: var(--muted-foreground) }
 
 figure { position: relative; margin: 0 }
 .air { display: block; padding-bottom: 0.3rem; font-size: 0.78rem; color: var(--muted-foreground) }
-figure button { position: absolute; top: 0; right: 0 }
+figure button { position: absolute; top: -0.5rem; right: 0 }
 
 /* There's always room for two lines, so that the panel doesn't jump as the words change. */
 figcaption { min-height: 2.8em; margin-top: 0.5rem; font-size: 0.92rem; line-height: 1.4; color: var(--foreground) }

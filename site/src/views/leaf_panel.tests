@@ -44,8 +44,10 @@ test "a Thimble is full long before dawn, and burning by noon" {
   expect caption(tab) == "The store is full, so open pores gain nothing, and cost 3 drops of water."
   expect tab.count(css(".pore.open")) == 2 and tab.count(css(".inward")) == 0
 
-  // It can bear three of noon's eight rays.
-  watch(6)
+  // The store has 5 left for the fifth hour's 8 rays, and it can bear the other 3. It can't bear 8.
+  watch(5)
+  expect tab.count(css(".ray.used")) == 5 and tab.count(css(".ray.burning")) == 0
+  watch(1)
   expect gauges(tab)[0] == "0 of 24"
   expect tab.count(css(".ray")) == 8 and tab.count(css(".ray.burning")) == 5
   expect caption(tab).ends_with("The store is empty, and the sun is burning it.")
@@ -77,4 +79,17 @@ test "the water gauge and the leaf's water line fall together" {
   watch(3)
   expect gauges(tab)[1] == "5%"
   expect tab.attribute(css(".cutaway .water"), "y") == "208"
+}
+
+test "the hour that empties a store in strong sun says that the rest of the light burned" {
+  tab = open_tab("/")
+  tab.click(css(".label.thimble"))
+  for _ in 0..2 { tab.click("Finish week") }
+  tab.click("To dawn")
+  tab.click("Play")
+
+  // A sunny morning's 2, 5, 7 and 8 leave only 2 of the 24 for the next hour's 10.
+  watch(5)
+  expect tab.count(css(".ray.burning")) == 5
+  expect caption(tab).contains("Light took 2 carbon") and caption(tab).ends_with("The rest burned.")
 }

@@ -1,8 +1,8 @@
 .paints { position: absolute; width: 0; height: 0 }
 
-.moonjar { --base: #28525f; --body: #7db8bd; --tip: #d5ecea; --bell: #ff9fb5 }
-.turncoat { --base: #17492c; --body: #4da562; --tip: #b4e39a; --bell: #ff8a5c }
-.tippler { --base: #143f3e; --body: #2f9a84; --tip: #a6ecc9; --bell: #ffd95e }
+.moonjar { --base: #28525f; --body: #7db8bd; --tip: #d5ecea; --bell: #ffd166 }
+.turncoat { --base: #17492c; --body: #4da562; --tip: #b4e39a; --bell: #e5294f }
+.tippler { --base: #143f3e; --body: #2f9a84; --tip: #a6ecc9; --bell: #9fe3ff }
 .thimble { --base: #3d3566; --body: #9a8cce; --tip: #f0cdea; --bell: #fff3f8 }
 
 /* A bad week overrides the kind's colors, so that it looks the same on every plant. */
@@ -29,9 +29,9 @@
 .leaf { transition: opacity 0.2s }
 .faded { opacity: 0.13 }
 
-.stalk { fill: none; stroke: #c98f88; stroke-width: 3.5; stroke-linecap: round }
+.stalk { fill: none; stroke: #5d7d58; stroke-width: 3.5; stroke-linecap: round }
 .thin { stroke-width: 1.5 }
-.bell { fill: var(--bell); stroke: #7a3b4688; stroke-width: 0.7 }
+.bell { fill: var(--bell); stroke: #4a2238; stroke-width: 0.9 }
 .flowers { animation: rise 1.5s ease-out }
 
 @keyframes rise { from { transform: scale(0.1) } }
