@@ -94,3 +94,13 @@ expect describe_week(Week { day_carbon: 300, night_carbon: 60, sugar: 58 }, :tip
 
 expect describe_week(Week { cold_hours: 84 }, :moonjar)
   == "It made 0 sugar, of the 49 that it needs. Its pores were shut by frost for 84 hours."
+
+expect describe_week(Week { sodden_hours: 120 }, :moonjar)
+  == "Its roots sat in sodden soil for 120 hours."
+
+expect describe_week(Week { thirsty_hours: 50 }, :moonjar)
+  == "It was too thirsty to breathe for 50 hours, and its leaves shriveled."
+
+expect describe_week(Week { glare: 60, dry_hours: 30, thirsty_hours: 1 }, :moonjar).ends_with(
+  "burned the tips. Its pores were shut by dry night air for 30 hours, and by thirst for 1 hour."
+)

@@ -53,3 +53,11 @@ test "there's nothing to set once the season is over" {
   for _ in 0..12 { tab.click("Finish week") }
   expect ["Water now", "Gauze", "Wide", "Play", "Finish week"].all(name => tab.is_disabled(name))
 }
+
+test "a blind comes down in the pane behind its own plant" {
+  tab = open_tab("/")
+  tab.click(css(".label.thimble"))
+  tab.click("Gauze")
+  expect tab.count(css(`[transform="translate(600 62)"] > .blind.gauze`)) == 1
+  expect tab.attribute(css(".foliage .potted.thimble"), "transform") == "translate(700 280)"
+}

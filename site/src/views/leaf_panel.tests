@@ -93,3 +93,12 @@ test "the hour that empties a store in strong sun says that the rest of the ligh
   expect tab.count(css(".ray.burning")) == 5
   expect caption(tab).contains("Light took 2 carbon") and caption(tab).ends_with("The rest burned.")
 }
+
+test "each gauge's bar is filled as far as its figure says" {
+  tab = open_tab("/")
+  expect gauges(tab) == ["20 of 72", "63%", "10, needs 49"]
+  for i, percent in [27, 63, 20] {
+    style = tab.attribute(css(".gauges > :nth-child({i + 1})"), "style") else ""
+    expect style.contains("--filled: {percent}%")
+  }
+}

@@ -67,3 +67,14 @@ test "a plump week that ends in thirst comes with a warning" {
   expect tab.texts(css(".label.turncoat .doing")) == ["Thirsty"]
   expect tab.texts(css(".verdict"))[1] == "Turncoat: Plump But now it's thirsty."
 }
+
+test "the season's result names every plant that flowered" {
+  tab = open_tab("/")
+  tab.click("Twice")
+  tab.click(css(".label.thimble"))
+  tab.click("Linen")
+  tab.click("Twice")
+  for _ in 0..12 { tab.click("Finish week") }
+  expect bulletin(tab).contains("Moonjar and Thimble flowered, with 30 of 48 weeks plump.")
+  expect tab.count(css(".flowers.moonjar .bell")) == 10 and tab.count(css(".bell")) == 22
+}

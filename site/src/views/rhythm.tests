@@ -52,3 +52,22 @@ test "looking back goes no further than the season's first hour" {
   expect tab.texts(css(".air"))[0].starts_with("18:00 to 19:00")
   expect tab.count(css(".acid .filled")) == 5
 }
+
+test "the chart's lines stand at a Turncoat's 20% and 75%" {
+  tab = open_tab("/")
+  tab.click(css(".label.turncoat"))
+  expect tab.attribute(css(".threshold:nth-of-type(1)"), "d") == "M0 72 H480"
+  expect tab.attribute(css(".threshold:nth-of-type(2)"), "d") == "M0 23 H480"
+}
+
+test "a press on the chart puts the cursor on the hour under the pointer" {
+  tab = open_tab("/")
+  tab.click("Finish week")
+  expect tab.attribute(css(".cursor"), "x") == "470"
+  box = tab.bounding_box(css(".rhythm svg"))
+  tab.point_at("Look back", box.width * 24.5 / 48.0, 30.0)
+  tab.pointer_down()
+  tab.pointer_up()
+  expect tab.attribute(css(".cursor"), "x") == "240"
+  expect tab.texts(css(".air"))[0].starts_with("18:00 to 19:00")
+}

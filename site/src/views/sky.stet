@@ -9,6 +9,8 @@ fn moon_angle(hour: Hour) -> F64 { tau * F64(calendar.since_dusk(hour)) / 24.0 }
 // This runs from 0 in the night to 1 in the day, and is a half at dawn and dusk.
 pub fn daylight(hour: Hour) -> F64 { (0.5 - 1.4 * moon_angle(hour).sin()).clamp(0.0, 1.0) }
 
+expect [0, 6, 18].map(hour => daylight(hour)) == [0.5, 0.0, 1.0]
+
 fn twilight(hour: Hour) -> F64 { max(1.0 - 2.0 * moon_angle(hour).sin().abs(), 0.0) }
 
 // A number from 0 to 1 that looks random, but is the same each time, so that stars stay put.
