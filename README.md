@@ -27,9 +27,9 @@ These are **proved**, for every input.
 | Rule | Where, in site/src/rules |
 |-|-|
 | A plant never has more sugar than a sixth of the carbon that it has breathed in. Each whole unit is in the store, in a sugar, or among the fewer than six that are waiting to make one. | carbon.stet |
-| A leaf's store never exceeds its capacity or falls below empty. It takes all that it's offered until it's full. | carbon.stet |
+| A leaf's store never exceeds its capacity or falls below empty. Breathing at night, it takes all that the air offers until it's full. | carbon.stet, plant.stet |
 | Each hour, a plant's pores are decided by its kind, its own water reserve and the air at its leaves, and by nothing else. They open just when it isn't thirsty, the air isn't too cold or too dry for that reserve, and it's dark. A switching kind with plenty of water needs it to be light instead. | pores.stet, plant.stet |
-| An hour with open pores never costs a plant the last tenth of its water. | pores.stet |
+| An hour with open pores never costs a plant the last tenth of its water. | plant.stet |
 | Carbon comes in only through open pores, and no faster than the air offers it. The store never falls in the dark or rises in the light, and no sugar is made in the dark. | plant.stet |
 | A plant has a record of every week that has ended, which passing time never rewrites. With this week's, their sugar adds up to all that it has made. | plant.stet, pot.stet, garden.stet |
 | A week is plump just when its tallies show enough sugar, and no thirst, sodden soil, glare or day breathing beyond their limits. | record.stet |

@@ -58,6 +58,13 @@ pub fn Plant.live_hour(edit self, air: Air) -> Reading {
   claim @carbon.breathed == old @carbon.breathed + result.breathed()
   claim 0 <= result.breathed() <= (if result.pores.is_open { air.carbon } else { 0 })
 
+  claim if result.pores == :night_breathing {
+    @carbon.acid == min(old @carbon.acid + air.carbon, @kind().capacity)
+  }
+
+  // Breathing never costs a plant the last tenth of its water.
+  claim if result.pores.is_open { @water.reserve >= 100 }
+
   // The store only fills in the dark, and only empties, into sugar, in the light.
   claim if air.light == 0 {
     @carbon.acid >= old @carbon.acid and @carbon.sugar == old @carbon.sugar

@@ -12,7 +12,7 @@ pub view Bulletin() {
   live garden = game.garden
   live weather = @garden.weather()
 
-  <div class="bulletin" class.waiting={@garden.is_between_weeks()}>
+  <div class="bulletin">
     <p role="status">
       if @garden.is_over() {
         <strong>"The season is over. "</strong>
