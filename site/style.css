@@ -47,6 +47,10 @@ html, body { background: #0e1322 }
 .page.slow { --hour: 800ms }
 .page.fast { --hour: 160ms }
 
+/* Rain, drafts and drifting carbon stop with the clock, so that a waiting page costs nothing. */
+.page { --motion: paused }
+.page.playing { --motion: running }
+
 h1, h2, h3 { font-family: var(--font-heading); font-weight: 400; letter-spacing: 0 }
 h1 { margin: 0; font-size: 1.7rem }
 .page > header p { margin: 0; font-size: 0.85rem; color: var(--muted-foreground) }

@@ -36,7 +36,11 @@ view Page() {
     @shows_guide = true
   }
 
-  <div class="page dark {game.pace.name}" on.keydown={commands.press(event)}>
+  <div
+    class="page dark {game.pace.name}"
+    class.playing={game.is_playing}
+    on.keydown={commands.press(event)}
+  >
     <header>
       <hgroup>
         <h1>"Plants that breathe " <em>"at night"</em></h1>

@@ -8,7 +8,9 @@ test "the clock runs from the start, pauses, and can go faster" {
   tab = open_tab("/")
   expect time(tab) == "22:00 Week 1, night 2"
   wait(1700ms)
+  expect tab.count(css(".page.playing")) == 1
   tab.click("Pause")
+  expect tab.count(css(".page.playing")) == 0
   wait(1m)
   expect time(tab) == "00:00 Week 1, night 2"
   tab.click("Fast")

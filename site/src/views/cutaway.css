@@ -36,11 +36,11 @@
 .open .left { translate: -7px }
 .open .right { translate: 7px }
 
-.flow { fill: none; stroke-linecap: round; stroke-dasharray: 0 22; animation: flow 0.7s linear infinite }
+.flow { fill: none; stroke-linecap: round; stroke-dasharray: 0 22; animation: flow 0.7s linear infinite var(--motion) }
 .carbon { stroke: var(--carbon); stroke-width: 7 }
 .vapor { stroke: var(--water); stroke-width: 3.5; animation-duration: 1.1s }
 
-.ray { stroke: #fff5; stroke-width: 3; stroke-linecap: round; stroke-dasharray: 15 7; animation: flow 0.7s linear infinite }
+.ray { stroke: #fff5; stroke-width: 3; stroke-linecap: round; stroke-dasharray: 15 7; animation: flow 0.7s linear infinite var(--motion) }
 .used { stroke: var(--sugar) }
 .burning { stroke: #ff6a45; stroke-width: 4.5 }
 

@@ -21,8 +21,8 @@ svg { display: block; width: 100% }
   transition: opacity 0.5s;
 }
 
-.ajar .draft { opacity: 0.22; animation: drift 3s linear infinite }
-.wide .draft { opacity: 0.5; animation: drift 1.4s linear infinite }
+.ajar .draft { opacity: 0.22; animation: drift 3s linear infinite var(--motion) }
+.wide .draft { opacity: 0.5; animation: drift 1.4s linear infinite var(--motion) }
 
 @keyframes drift { from { stroke-dashoffset: 100px } }
 
@@ -53,5 +53,5 @@ svg { display: block; width: 100% }
   stroke-width: 4;
   stroke-linecap: round;
   stroke-dasharray: 0 50;
-  animation: drift 3s linear infinite;
+  animation: drift 3s linear infinite var(--motion);
 }

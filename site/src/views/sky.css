@@ -24,7 +24,7 @@
 .hills { fill: var(--hills) }
 .roofs { fill: var(--roofs) }
 
-.falling { fill: none; stroke-linecap: round; animation: fall 0.5s linear infinite }
+.falling { fill: none; stroke-linecap: round; animation: fall 0.5s linear infinite var(--motion) }
 .rainy .falling { stroke: #d5e4f488; stroke-width: 1.3; stroke-dasharray: 16 74 }
 .frosty .falling { stroke: #fffc; stroke-width: 3.5; stroke-dasharray: 0 90; animation-duration: 4s }
 .windy .falling { stroke: #f1dfb577; stroke-width: 1.5; stroke-dasharray: 70 200; --period: 270px; animation-duration: 1s }
