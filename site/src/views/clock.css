@@ -8,7 +8,7 @@
 .twilight { min-width: 7rem }
 
 @media (width < 62rem) {
-  .clock { position: sticky; top: 0; z-index: 1; padding: 0.5rem 0; background: var(--background) }
+  .clock { position: sticky; top: 0; z-index: 2; padding: 0.5rem 0; background: var(--background) }
   .time { margin-inline-end: auto }
 }
 

@@ -3,7 +3,7 @@ p { margin: 0; font-size: 0.86rem; line-height: 1.3; color: var(--muted-foregrou
 p strong { color: var(--foreground) }
 .bulletin button { flex: none }
 
-.verdicts { position: absolute; inset: 16.5% 0 auto; display: grid; grid-template-columns: repeat(4, minmax(0, 1fr)); margin: 0; padding: 0; list-style: none }
+.verdicts { position: absolute; inset: 16.5% 0 auto; z-index: 1; display: grid; grid-template-columns: repeat(4, minmax(0, 1fr)); margin: 0; padding: 0; list-style: none }
 li { margin: 0; padding: 0 7%; animation: drop 0.35s ease-out }
 
 .verdict { display: grid; justify-items: center; gap: 0; width: 100%; padding: 0.25rem 0.3rem; border-radius: 8px; background: #0e1322d9; text-align: center; line-height: 1.25 }

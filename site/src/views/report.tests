@@ -78,3 +78,13 @@ test "the season's result names every plant that flowered" {
   expect bulletin(tab).contains("Moonjar and Thimble flowered, with 30 of 48 weeks plump.")
   expect tab.count(css(".flowers.moonjar .bell")) == 10 and tab.count(css(".bell")) == 22
 }
+
+// Asking for a box moves this to Chromium, where a card that's covered can't be clicked.
+test "the verdicts lie in front of the window" {
+  tab = open_tab("/")
+  tab.resize(1380, 860)
+  tab.click("Finish week")
+  expect tab.bounding_box(css(".verdicts")).y > tab.bounding_box(css(".sill")).y
+  tab.click(css(".verdicts li:nth-child(3) .verdict"))
+  expect tab.is_visible("Shade Tippler")
+}
