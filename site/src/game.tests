@@ -61,6 +61,20 @@ test "a saved garden that breaks a rule is refused" {
   expect time(tab) == "22:00 Week 1, night 2"
 }
 
+test "a garden that was saved before weeks remembered their care still opens" {
+  tab = open_tab("/")
+  tab.click("Finish week")
+  before = tab.screen()
+  older = (tab.stored(:local, "windowsill") else panic("nothing was saved"))
+    .replace(`,"controls":{"watering":"weekly","shade":"bare","vent":"ajar"}`, "")
+    .replace(`,"controls":null`, "")
+    .replace(`,"was_watered_by_hand":false`, "")
+  expect not older.contains("controls") and not older.contains("by_hand")
+  tab.store(:local, "windowsill", older)
+  tab.reload()
+  expect tab.screen() == before
+}
+
 test "the garden goes on growing when the browser can't save it" {
   tab = open_tab("/")
   tab.set_storage_full(true)

@@ -1,6 +1,6 @@
 import ./air { Shade }
 import ./pot { Watering }
-import ./record { Growth }
+import ./record { Controls, Growth }
 
 fn steady_season(vent: Vent, care: Care) -> Garden {
   var garden = Garden(first_forecast)
@@ -96,6 +96,25 @@ test "the can comes round at dusk on the nights that were chosen" {
 
     expect poured == wanted
   }
+}
+
+test "a week remembers how the controls stood at its end, and any watering by hand" {
+  var garden = Garden(first_forecast)
+  garden.skip_to_next(100)
+  garden.vent = :wide
+  garden.set_care(:tippler, Care { watering: :often, shade: :linen })
+  garden.skip_to_next(calendar.hours_a_week)
+
+  // What's done while the clock waits belongs to the next week.
+  garden.vent = :shut
+  garden.set_care(:tippler, Care { watering: :none_at_all, shade: :gauze })
+  garden.pour(:tippler)
+  for _ in 0..2 { garden.skip_to_next(calendar.hours_a_week) }
+
+  weeks = garden.pot(:tippler).plant.past_weeks
+  expect weeks[0].controls == Controls { watering: :often, shade: :linen, vent: :wide }
+  expect weeks[1].controls == Controls { watering: :none_at_all, shade: :gauze, vent: :shut }
+  expect weeks.map(week => week.was_watered_by_hand) == [false, true, false]
 }
 
 test "caring for one plant leaves the others alone" (care: Care) {

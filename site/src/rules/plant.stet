@@ -4,7 +4,7 @@ import ./air { Air }
 import ./carbon { Carbon, Harvest, carbon_per_sugar }
 import ./kinds { Kind }
 import ./pores { Pores }
-import ./record { Growth, Week }
+import ./record { Controls, Growth, Week }
 import ./water { Water }
 
 // A rosette flowers once it has had this many plump weeks.
@@ -50,6 +50,11 @@ pub fn Plant.plump_weeks(self) -> Int { @growths().count(growth => growth == :pl
 pub fn Plant.is_flowering(self) -> Bool { @plump_weeks() >= weeks_to_flower }
 
 pub fn Plant.pour(edit self) { @water.pour() }
+
+pub fn Plant.pour_by_hand(edit self) {
+  @pour()
+  @this_week.was_watered_by_hand = true
+}
 
 pub fn Plant.live_hour(edit self, air: Air) -> Reading {
   claim result.pores == pores.decide(old @kind(), old @water.reserve, air)
@@ -122,8 +127,9 @@ pub fn Plant.end_day(edit self) {
   if @carbon.acid >= carbon_per_sugar { @this_week.dim_days += 1 }
 }
 
-pub fn Plant.end_week(edit self) {
-  claim @past_weeks == old @past_weeks + [old @this_week]
+pub fn Plant.end_week(edit self, controls: Controls) {
+  claim @past_weeks == old @past_weeks + [Week { ..old @this_week, controls }]
 
+  @this_week.controls = controls
   @past_weeks.push(replace(edit @this_week, Week {}))
 }

@@ -42,7 +42,8 @@ test "acid that's left at dusk counts as a dim day" {
   plant.end_day()
   _ = plant.live_hour(night)
   plant.end_day()
-  plant.end_week()
-  expect plant.past_weeks == [Week { night_carbon: 10, dim_days: 1 }]
+  controls = Controls { watering: :weekly, shade: :linen, vent: :ajar }
+  plant.end_week(controls)
+  expect plant.past_weeks == [Week { night_carbon: 10, dim_days: 1, controls }]
   expect plant.this_week == Week {} and plant.growths() == [Growth.stunted]
 }

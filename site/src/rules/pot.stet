@@ -4,6 +4,7 @@ import ./air { Shade, Vent, Weather }
 import ./calendar { Hour }
 import ./kinds { Kind }
 import ./plant { Plant, Reading }
+import ./record { Controls }
 
 pub table Watering | title: Str {
   none_at_all      | "Never"
@@ -39,7 +40,7 @@ pub Pot is Json
 
 pub fn Pot.new(kind: Kind) -> Pot { Pot { plant: Plant(kind) } }
 
-pub fn Pot.pour(edit self) { @plant.pour() }
+pub fn Pot.pour(edit self) { @plant.pour_by_hand() }
 
 pub fn Pot.pass_hour(edit self, hour: Hour, weather: Weather, vent: Vent) {
   spec earlier = old @plant.past_weeks
@@ -49,9 +50,14 @@ pub fn Pot.pass_hour(edit self, hour: Hour, weather: Weather, vent: Vent) {
   claim every i, week in earlier { @plant.past_weeks[i] == week }
   claim @plant.kind() == old @plant.kind()
 
-  if calendar.since_dusk(hour) == 0 and is_due(@care.watering, calendar.day_of(hour)) { @pour() }
+  if calendar.since_dusk(hour) == 0 and is_due(@care.watering, calendar.day_of(hour)) {
+    @plant.pour()
+  }
+
   @recent.push(@plant.live_hour(air.air_at(hour, weather, vent, @care.shade)))
   if @recent.size > hours_remembered { _ = @recent.remove(0) }
   if (hour + 1) % calendar.hours_a_day == 0 { @plant.end_day() }
-  if (hour + 1) % calendar.hours_a_week == 0 { @plant.end_week() }
+  if (hour + 1) % calendar.hours_a_week == 0 {
+    @plant.end_week(Controls { watering: @care.watering, shade: @care.shade, vent })
+  }
 }

@@ -1,6 +1,8 @@
 // What a week was like for a plant, and the kind of leaves that it grows because of that.
 import json { Json }
+import ./air { Shade, Vent }
 import ./kinds { Kind }
+import ./pot { Watering }
 
 pub table Growth | title: Str {
   plump          | "Plump"
@@ -10,6 +12,11 @@ pub table Growth | title: Str {
   soggy          | "Soggy"
   parched        | "Parched"
 }
+
+// All that the gardener has set for one plant.
+pub data Controls { watering: Watering, shade: Shade, vent: Vent }
+
+pub Controls is Json
 
 pub data Week {
   sugar: Int = 0,
@@ -26,6 +33,9 @@ pub data Week {
   resting_hours: Int = 0,
   // Days that ended with a sugar's worth of acid still in the store.
   dim_days: Int = 0,
+  was_watered_by_hand: Bool = false,
+  // How the controls stood as the week ended. A week that an older page saved has none.
+  controls: Controls? = none,
 }
 
 pub Week is Json
