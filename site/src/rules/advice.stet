@@ -1,4 +1,7 @@
-// What a gardener could have done about a bad week.
+// What a gardener could do about a bad week.
+import ./air { Shade, Vent }
+import ./calendar { hours_a_night }
+import ./carbon { carbon_per_sugar }
 import ./kinds { Kind }
 import ./record { Week }
 
@@ -10,33 +13,95 @@ pub table Remedy | tip: Str {
   more_air       | "Open the window wider."
   warmer_nights  | "Keep the frost out."
   damper_nights  | "More water, or less draft."
+  patience       | "It was still recovering."
 }
 
 // Trouble has to last as long as a night before it's blamed.
 const telling_hours = 12
 
+// Water and acid carry over, so a week can suffer from care that has already been put right. Then
+// the next cure is offered, or else patience.
 pub fn remedy(week: Week, kind: Kind) -> Remedy? {
-  claim (result is none) == (week.growth(kind) == :plump)
+  spec growth = week.growth(kind)
+  claim (result is none) == (growth == :plump)
+
+  // The controls can follow it, from where they stood as the week ended. More water is always
+  // possible, since a gardener can water by hand.
+  claim if week.controls is some(controls) and result is some(advice) {
+    match advice {
+      :less_water => controls.watering != :none_at_all or week.was_watered_by_hand
+      :more_shade => any shade: Shade { shade.light_percent < controls.shade.light_percent }
+      :less_shade => any shade: Shade { shade.light_percent > controls.shade.light_percent }
+      :more_air => any vent: Vent { vent.carbon > controls.vent.carbon }
+      :warmer_nights => any vent: Vent { vent.outside_percent < controls.vent.outside_percent }
+      :more_water | :damper_nights | :patience => true
+    }
+  }
+
+  // Patience is never offered in place of the plain cure.
+  claim if growth == :parched { result == :more_water }
+  claim if growth is :soggy | :floppy {
+    is_watered = week.controls?.watering != :none_at_all or week.was_watered_by_hand
+    result == (if is_watered { Remedy.less_water } else { Remedy.patience })
+  }
+
+  claim if growth == :scorched and result == :patience { week.controls?.shade == :linen }
 
   // Advice never makes the trouble worse.
-  claim if week.growth(kind) is :soggy | :floppy { result == :less_water }
-  claim if week.growth(kind) == :scorched { result != :less_shade }
+  claim if growth == :scorched { result != :less_shade }
+  claim if growth == :stunted { result != :more_shade }
+  claim if week.cold_hours >= 12 or week.dry_hours >= 12 { result != :more_air }
 
+  if week.growth(kind) == :plump { return none }
+  cures(week, kind).first_where(cure => has_room_for(cure, week)) else :patience
+}
+
+// What would have helped, with the likeliest first.
+fn cures(week: Week, kind: Kind) -> List<Remedy> {
   match week.growth(kind) {
-    :plump => none
-    :parched => :more_water
-    :floppy | :soggy => :less_water
-    :scorched => for_missed_nights(week) else :more_shade
-    :stunted =>
-      for_missed_nights(week) else (if week.dim_days >= 3 { :less_shade } else { :more_air })
+    :plump => []
+    :parched => [:more_water]
+    :floppy | :soggy => [:less_water]
+    :scorched => for_missed_nights(week) + [:more_shade]
+    :stunted => for_stunting(week, kind)
   }
 }
 
 // A store that wasn't filled leads to both scorching and stunting, so that's looked for first.
-fn for_missed_nights(week: Week) -> Remedy? {
-  if week.cold_hours >= telling_hours { return :warmer_nights }
-  if week.resting_hours >= telling_hours { return :less_water }
-  if week.thirsty_hours >= telling_hours { return :more_water }
-  if week.dry_hours >= telling_hours { return :damper_nights }
-  none
+fn for_missed_nights(week: Week) -> List<Remedy> {
+  var found = List<Remedy>()
+  if week.cold_hours >= telling_hours { found.push(:warmer_nights) }
+  if week.resting_hours >= telling_hours { found.push(:less_water) }
+  if week.thirsty_hours >= telling_hours { found.push(:more_water) }
+  if week.dry_hours >= telling_hours { found.push(:damper_nights) }
+  found
+}
+
+fn for_stunting(week: Week, kind: Kind) -> List<Remedy> {
+  var found = for_missed_nights(week)
+  if week.dim_days >= 3 { found.push(:less_shade) }
+  was_air_harsh = week.cold_hours >= telling_hours or week.dry_hours >= telling_hours
+  if found.is_empty() or (is_window_too_narrow(week, kind) and not was_air_harsh) {
+    found.push(:more_air)
+  }
+
+  found
+}
+
+// Whether seven whole nights of breathing would still fall short of the plant's goal.
+fn is_window_too_narrow(week: Week, kind: Kind) -> Bool {
+  controls = week.controls else return false
+  7 * hours_a_night * controls.vent.carbon < carbon_per_sugar * kind.goal
+}
+
+fn has_room_for(cure: Remedy, week: Week) -> Bool {
+  controls = week.controls else return true
+  match cure {
+    :less_water => controls.watering != :none_at_all or week.was_watered_by_hand
+    :more_shade => controls.shade != :linen
+    :less_shade => controls.shade != :bare
+    :more_air => controls.vent != :wide
+    :warmer_nights => controls.vent != :shut
+    :more_water | :damper_nights | :patience => true
+  }
 }

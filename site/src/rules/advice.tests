@@ -1,7 +1,7 @@
-import ./air { Shade, Vent }
-import ./calendar
-import ./garden { Garden, first_forecast }
+import random
+import ./garden { Garden, first_forecast, shuffled_forecast }
 import ./pot { Care, Watering }
+import ./record { Controls }
 
 test "scorching is blamed on the sun only if the store was being filled" {
   expect remedy(Week { glare: 50, cold_hours: 11 }, :moonjar) == :more_shade
@@ -16,10 +16,30 @@ test "a stunted plant needs light if its store didn't empty, and otherwise air" 
   expect remedy(Week { dim_days: 2 }, :moonjar) == :more_air
 }
 
+test "a cure that's already in place gives way to the next, and then to patience" {
+  unwatered = Controls { watering: :none_at_all, shade: :gauze, vent: :shut }
+  burned = Week { glare: 50, resting_hours: 12, controls: unwatered }
+  expect remedy(Week { ..burned, was_watered_by_hand: true }, :tippler) == :less_water
+  expect remedy(Week { ..burned, thirsty_hours: 12 }, :tippler) == :more_water
+  expect remedy(burned, :tippler) == :more_shade
+  expect remedy(Week { ..burned, controls: Controls { ..unwatered, shade: :linen } }, :tippler)
+    == :patience
+}
+
+// A shut window lets in 252 carbon a week. A Moonjar needs 294, and a Turncoat 228.
+test "a dim week that ended unshaded is blamed on the window only if that's too narrow" {
+  shut = Controls { watering: :weekly, shade: :bare, vent: :shut }
+  dim = Week { dim_days: 3, controls: shut }
+  expect remedy(dim, :moonjar) == :more_air
+  expect remedy(dim, :turncoat) == :patience
+  expect remedy(Week { ..dim, controls: Controls { ..shut, vent: :ajar } }, :moonjar) == :patience
+  expect remedy(Week { ..dim, cold_hours: 12 }, :moonjar) == :patience
+}
+
 // More water is always possible, since a gardener can water by hand.
 fn can_follow(advice: Remedy, vent: Vent, care: Care) -> Bool {
   match advice {
-    :more_water | :damper_nights => true
+    :more_water | :damper_nights | :patience => true
     :less_water => care.watering != :none_at_all
     :more_shade => care.shade != :linen
     :less_shade => care.shade != :bare
@@ -37,7 +57,39 @@ test "no steady routine gets advice that the controls can't follow" {
   season.skip_to_next(calendar.hours_a_season)
   for kind in Kind.all {
     for week in season.pot(kind).plant.past_weeks {
-      if remedy(week, kind) is some(advice) { expect can_follow(advice, vent, care) }
+      if remedy(week, kind) is some(advice) {
+        expect can_follow(advice, vent, care)
+
+        // With no earlier care, there's nothing to recover from.
+        expect advice != :patience
+      }
     }
+  }
+}
+
+test "nor does a gardener who keeps changing the care" (seed: Int) {
+  period = each(calendar.hours_a_week, 42)
+  var season = Garden(shuffled_forecast(seed)), rng = random.new(seed), poured = List<Kind>()
+  while not season.is_over() {
+    season.vent = Vent.all[rng.below(3)]
+    for kind in Kind.all {
+      care = Care { watering: Watering.all[rng.below(4)], shade: Shade.all[rng.below(3)] }
+      season.set_care(kind, care)
+      if rng.below(8) == 0 {
+        season.pour(kind)
+        poured.push(kind)
+      }
+    }
+
+    season.skip_to_next(period)
+    if not season.is_between_weeks() { continue }
+    for kind in Kind.all {
+      week = season.pot(kind).plant.past_weeks.last() else panic("no week has ended")
+      advice = remedy(week, kind) else continue
+      can_put_down_the_can = advice == :less_water and poured.has(kind)
+      expect can_put_down_the_can or can_follow(advice, season.vent, season.pot(kind).care)
+    }
+
+    poured.clear()
   }
 }

@@ -22,6 +22,40 @@ test "a week ends with a verdict on each plant, and the next week's weather" {
   expect tab.count(css(".verdict")) == 0 and bulletin(tab).starts_with("This week: sunny.")
 }
 
+test "a plant that got no water isn't told to have less, unless it was watered by hand" {
+  by_hand = each(false, true)
+  tab = open_tab("/")
+  tab.click(css(".label.tippler"))
+  tab.click("4 times")
+  tab.click("Finish week")
+  tab.click("Never")
+  if by_hand { tab.click("Water now") }
+  tab.click("Finish week")
+  tip = if by_hand { "Water it less." } else { "It was still recovering." }
+  expect tab.texts(css(".verdict"))[2] == "Tippler: Floppy {tip}"
+  expect tab.texts(css(".note em")) == [tip]
+}
+
+test "a plant with no shade isn't told to have more light" {
+  tab = open_tab("/")
+  tab.click("Shut")
+  tab.click("Linen")
+  for _ in 0..3 { tab.click("Finish week") }
+
+  // Following a week's advice doesn't change it.
+  tab.click("None")
+  expect tab.texts(css(".verdict"))[0] == "Moonjar: Stunted Give it more light."
+
+  tab.click("Finish week")
+  expect tab.texts(css(".verdict"))[0] == "Moonjar: Stunted Open the window wider."
+  tab.click(css(".week:nth-of-type(3)"))
+  expect tab.texts(css(".note em")) == ["Give it more light."]
+
+  tab.click("Ajar")
+  tab.click("Finish week")
+  expect tab.texts(css(".verdict strong"))[0] == "Moonjar: Plump"
+}
+
 test "a plant flowers in its ninth plump week, with a bell for each" {
   tab = open_tab("/")
   tab.click(css(".label.thimble"))
