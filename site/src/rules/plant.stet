@@ -47,7 +47,12 @@ pub fn Plant.kind(self) -> Kind { @carbon.kind }
 
 pub fn Plant.growths(self) -> List<Growth> { @past_weeks.map(week => week.growth(@kind())) }
 pub fn Plant.plump_weeks(self) -> Int { @growths().count(growth => growth == :plump) }
-pub fn Plant.is_flowering(self) -> Bool { @plump_weeks() >= weeks_to_flower }
+
+pub fn Plant.is_flowering(self) -> Bool {
+  claim result == (@past_weeks.count(week => week.growth(@kind()) == :plump) >= 9)
+
+  @plump_weeks() >= weeks_to_flower
+}
 
 pub fn Plant.pour(edit self) { @water.pour() }
 

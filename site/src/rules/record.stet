@@ -50,9 +50,15 @@ pub fn Week.growth(self, kind: Kind) -> Growth {
   spec is_well_watered = @thirsty_hours < 36 and @sodden_hours < 100
   spec is_firm = @day_carbon == 0 or 3 * @day_carbon < @day_carbon + @night_carbon
   claim (result == :plump) == (is_well_watered and is_firm and @glare < 40 and @sugar >= kind.goal)
+  claim (result == :stunted) == (is_well_watered and is_firm and @glare < 40 and @sugar < kind.goal)
+  claim (result == :scorched) == (is_well_watered and is_firm and @glare >= 40)
+  claim (result == :soggy) == (@thirsty_hours < 36 and is_firm and @sodden_hours >= 100)
+  claim (result == :floppy) == (@thirsty_hours < 36 and not is_firm)
+  claim (result == :parched) == (@thirsty_hours >= 36)
+  claim never panics
 
   if @thirsty_hours >= parching_hours { return :parched }
-  if @day_carbon != 0 and 2 * @day_carbon >= @night_carbon { return :floppy }
+  if @day_carbon != 0 and @day_carbon >= @night_carbon.ceil_div(2) { return :floppy }
   if @sodden_hours >= rotting_hours { return :soggy }
   if @glare >= scorching_glare { return :scorched }
   if @sugar < kind.goal { :stunted } else { :plump }

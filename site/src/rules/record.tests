@@ -20,3 +20,8 @@ test "the leaves show the cause, and not what followed from it" {
 }
 
 test "a week with no breath at all isn't floppy" { expect Week {}.growth(:tippler) == :stunted }
+
+test "just under a third of the carbon by day isn't floppy" {
+  expect Week { ..good, night_carbon: 169, day_carbon: 84 }.growth(:tippler) == :plump
+  expect Week { ..good, night_carbon: 169, day_carbon: 85 }.growth(:tippler) == :floppy
+}
