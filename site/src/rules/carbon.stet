@@ -41,6 +41,8 @@ pub data Harvest { from_store: Int = 0, from_air: Int = 0, sugar: Int = 0 }
 
 pub Harvest is Json
 
+pub spec fn Harvest.freed(self) -> Int { @from_store + @from_air }
+
 // Each unit of light works one unit of carbon into sugar. The store is used first, and then
 // whatever the open pores offer.
 pub fn Carbon.make_sugar(edit self, light: Size, offered: Size) -> Harvest {

@@ -61,7 +61,12 @@ pub fn Plant.pour_by_hand(edit self) {
   @this_week.was_watered_by_hand = true
 }
 
+spec fn one_if(condition: Bool) -> Int {
+  if condition { 1 } else { 0 }
+}
+
 pub fn Plant.live_hour(edit self, air: Air) -> Reading {
+  spec week = old @this_week
   claim result.pores == pores.decide(old @kind(), old @water.reserve, air)
 
   // Carbon comes in only through open pores, and no faster than the air offers it.
@@ -82,11 +87,43 @@ pub fn Plant.live_hour(edit self, air: Air) -> Reading {
 
   claim if air.light > 0 { @carbon.acid <= old @carbon.acid }
 
+  // Each ray takes one unit from the store while it lasts, and then from the air if that's let in.
+  claim if air.light > 0 { @carbon.acid == max(old @carbon.acid - air.light, 0) }
+  claim if result.pores == :day_breathing {
+    result.breathed() == min(max(air.light - old @carbon.acid, 0), air.carbon)
+  }
+
+  // Every six units that light has freed become a sugar at once.
+  claim @carbon.sugar == old @carbon.sugar + (old @carbon.loose + result.harvest.freed()) / 6
+
   // The reading, which is what the page draws, tells the truth.
   claim result.acid == @carbon.acid and result.loose == @carbon.loose
   claim result.reserve == @water.reserve and result.air == air
   claim result.harvest.sugar == @carbon.sugar - old @carbon.sugar
   claim result.week_sugar == @this_week.sugar
+  claim result.stored == (if air.light == 0 { @carbon.breathed - old @carbon.breathed } else { 0 })
+  claim result.harvest.from_store == min(air.light, old @carbon.acid)
+  claim result.glare == max(air.light - result.harvest.freed() - @kind().hardiness, 0)
+  claim result.water_lost == pores.water_lost(result.pores, air)
+
+  // The leaves lose what the reading says, and gain only what the soil gives up.
+  claim 0
+    <= @water.reserve - max(old @water.reserve - result.water_lost, 0)
+    <= old @water.soil - @water.soil
+
+  // This week's tallies gain just this hour. Carbon counts as the night's if it came in the dark.
+  claim @this_week.night_carbon
+    == week.night_carbon + (if air.light == 0 { result.breathed() } else { 0 })
+  claim @this_week.day_carbon
+    == week.day_carbon + (if air.light > 0 { result.breathed() } else { 0 })
+  claim @this_week.glare == week.glare + result.glare
+  claim @this_week.thirsty_hours == week.thirsty_hours + one_if(old @water.reserve < 200)
+  claim @this_week.sodden_hours == week.sodden_hours + one_if(@water.soil >= 200)
+  claim @this_week.cold_hours == week.cold_hours + one_if(result.pores == :too_cold)
+  claim @this_week.dry_hours == week.dry_hours + one_if(result.pores == :too_dry and air.light == 0)
+  claim @this_week.resting_hours == week.resting_hours + one_if(result.pores == :shut_for_the_night)
+  claim @this_week.dim_days == week.dim_days
+  claim @this_week.was_watered_by_hand == week.was_watered_by_hand
   claim @past_weeks == old @past_weeks and @kind() == old @kind()
 
   choice = pores.decide(@kind(), @water.reserve, air)
@@ -134,6 +171,7 @@ pub fn Plant.end_day(edit self) {
 
 pub fn Plant.end_week(edit self, controls: Controls) {
   claim @past_weeks == old @past_weeks + [Week { ..old @this_week, controls }]
+  claim @this_week == Week {}
 
   @this_week.controls = controls
   @past_weeks.push(replace(edit @this_week, Week {}))
