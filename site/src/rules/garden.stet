@@ -33,6 +33,11 @@ pub type Garden {
   claim every i, pot in @pots { Int(pot.plant.kind()) == i }
   claim every pot in @pots { pot.plant.past_weeks.size == @hour / 168 }
   claim every pot in @pots { pot.recent.size == min(@hour, 48) }
+  // No week has counted more than its hours allow.
+  claim every pot in @pots { pot.plant.this_week.fits_in(@hour % 168) }
+  claim every pot in @pots {
+    every week in pot.plant.past_weeks { week.fits_in(168) }
+  }
 
 pub Garden is Json
 

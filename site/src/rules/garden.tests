@@ -1,6 +1,6 @@
 import ./air { Shade }
 import ./pot { Watering }
-import ./record { Controls, Growth }
+import ./record { Controls, Growth, Week }
 
 fn steady_season(vent: Vent, care: Care) -> Garden {
   var garden = Garden(first_forecast)
@@ -138,4 +138,30 @@ test "a shuffled season has the same weeks, and starts mild" (seed: Int) {
   expect weeks[0] == :mild
   expect weeks.sorted_by(weather => Int(weather))
     == first_forecast.sorted_by(weather => Int(weather))
+}
+
+// Whether a garden's saved text can still be read once `from` has been changed to `to`.
+fn opens_with(garden: Garden, from: Str, to: Str) -> Bool {
+  (before, some(after)) = json.encode(garden).cut_text(from) else panic("it has no {from}")
+  json.try_decode<Garden>("{before}{to}{after}") is not none
+}
+
+fn garden_at(hour: Int) -> Garden {
+  var garden = Garden(first_forecast)
+  garden.skip_to_next(hour)
+  garden
+}
+
+test "a saved record is refused unless it agrees with what the plant breathed" {
+  garden = garden_at(2 * calendar.hours_a_week)
+  honest = `"sugar":70,"night_carbon":420,"day_carbon":0`
+  expect opens_with(garden, honest, honest)
+  expect not opens_with(garden, honest, `"sugar":70,"night_carbon":420,"day_carbon":210`)
+  expect not opens_with(garden, honest, `"sugar":70,"night_carbon":421,"day_carbon":-1`)
+  expect not opens_with(garden, `"thirsty_hours":0`, `"thirsty_hours":169`)
+
+  // The totals are still right, but the first week has one of the second's sugars.
+  weeks = garden.pot(:moonjar).plant.past_weeks
+  moved: List<Week> = [Week { ..weeks[0], sugar: 71 }, Week { ..weeks[1], sugar: 69 }]
+  expect not opens_with(garden, json.encode(weeks), json.encode(moved))
 }

@@ -36,6 +36,14 @@ pub type Plant {
 }
   // The weeks in the record add up to just the sugar that the plant has made.
   claim @past_weeks.sum(week => week.sugar) + @this_week.sugar == @carbon.sugar
+  // Their night and day carbon add up to just what it has breathed.
+  claim @past_weeks.sum(week => week.breathed()) + @this_week.breathed() == @carbon.breathed
+  // No week ended with more sugar than the carbon so far allowed, or with more left over than a
+  // full store and an unfinished sugar.
+  // allow(slow-guard): a season has only twelve weeks.
+  claim every ended in 0..=@past_weeks.size {
+    0 <= @past_weeks[..ended].sum(week => week.unspent()) < @carbon.kind.capacity + 6
+  }
 
 pub Plant is Json
 

@@ -40,6 +40,27 @@ pub data Week {
 
 pub Week is Json
 
+pub spec fn Week.breathed(self) -> Int { @night_carbon + @day_carbon }
+
+// This is below zero for a week that lived on what earlier ones had stored.
+pub spec fn Week.unspent(self) -> Int { @breathed() - 6 * @sugar }
+
+// Whether these tallies could have been run up in so many hours. No air has more than 8 units of
+// carbon or 15 of light, which can finish 3 sugars.
+pub spec fn Week.fits_in(self, hours: Int) -> Bool {
+  0 <= @night_carbon
+    and 0 <= @day_carbon
+    and @breathed() <= 8 * hours
+    and 0 <= @sugar <= 3 * hours
+    and 0 <= @glare <= 15 * hours
+    and 0 <= @thirsty_hours <= hours
+    and 0 <= @sodden_hours <= hours
+    and 0 <= @cold_hours <= hours
+    and 0 <= @dry_hours <= hours
+    and 0 <= @resting_hours <= hours
+    and 0 <= 24 * @dim_days <= hours
+}
+
 pub const parching_hours = 36
 pub const rotting_hours = 100
 pub const scorching_glare = 40
