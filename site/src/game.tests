@@ -52,6 +52,7 @@ test "a saved garden that breaks a rule is refused" {
   (true_text, false_text) = each(
     (`"breathed":120,"acid":60`, `"breathed":133,"acid":73`),
     (`"breathed":120`, `"breathed":59`),
+    (`"acid":60,"loose":0,"reserve"`, `"acid":500,"loose":0,"reserve"`),
     (`"hour":36`, `"hour":3`),
     ("{honest}", "not a garden"),
   )
@@ -59,6 +60,25 @@ test "a saved garden that breaks a rule is refused" {
   tab.store(:local, "windowsill", honest.replace(true_text, false_text))
   tab.reload()
   expect time(tab) == "22:00 Week 1, night 2"
+}
+
+test "a saved garden is refused if its latest hour disagrees with the plant" {
+  tab = open_tab("/")
+  tab.click("To dawn")
+  honest = tab.stored(:local, "windowsill") else panic("nothing was saved")
+
+  // The Moonjar's latest reading comes just before the second pot.
+  (moonjar, some(others)) = honest.cut_text(`,{"plant"`) else panic("there's one pot")
+  latest = moonjar.find_last('{') else panic("there's no reading")
+  acid = each(60, 59, 500)
+  forged = moonjar[..latest] + moonjar[latest..].replace(`"acid":60`, "\"acid\":{acid}")
+  tab.store(:local, "windowsill", forged + `,{"plant"` + others)
+  tab.reload()
+
+  // A new season opens with 20 in the store.
+  shown = if acid == 60 { 60 } else { 20 }
+  expect tab.texts(css(".gauges dd"))[0] == "{shown} of 72"
+  expect tab.texts(css(".ledger"))[0].ends_with(" {shown} in the store")
 }
 
 test "a garden that was saved before weeks remembered their care still opens" {

@@ -33,6 +33,7 @@ pub type Garden {
   claim every i, pot in @pots { Int(pot.plant.kind()) == i }
   claim every pot in @pots { pot.plant.past_weeks.size == @hour / 168 }
   claim every pot in @pots { pot.recent.size == min(@hour, 48) }
+  claim every pot in @pots { pot.remembers_its_sugar(@hour) }
   // No week has counted more than its hours allow.
   claim every pot in @pots { pot.plant.this_week.fits_in(@hour % 168) }
   claim every pot in @pots {

@@ -1,4 +1,6 @@
 import ./air { Shade }
+import ./carbon { Harvest }
+import ./plant { Reading }
 import ./pot { Watering }
 import ./record { Controls, Growth, Week }
 
@@ -164,4 +166,55 @@ test "a saved record is refused unless it agrees with what the plant breathed" {
   weeks = garden.pot(:moonjar).plant.past_weeks
   moved: List<Week> = [Week { ..weeks[0], sugar: 71 }, Week { ..weeks[1], sugar: 69 }]
   expect not opens_with(garden, json.encode(weeks), json.encode(moved))
+}
+
+test "a saved garden is refused if any one figure of a remembered hour's carbon is out by one" {
+  // The Tippler has breathed both by night and by day, and a week ended a day ago.
+  var garden = Garden(first_forecast)
+  garden.set_care(:tippler, Care { watering: :twice_weekly })
+  garden.skip_to_next(192)
+  recent = garden.pot(:tippler).recent
+  expect recent.any(hour => hour.stored > 0) and recent.any(hour => hour.harvest.from_air > 0)
+  honest = json.encode(recent)
+  expect opens_with(garden, honest, honest)
+
+  slip = each(1, -1)
+  for i, hour in recent {
+    harvest = hour.harvest
+    for wrong in [
+      Reading { ..hour, acid: hour.acid + slip },
+      Reading { ..hour, loose: hour.loose + slip },
+      Reading { ..hour, stored: hour.stored + slip },
+      Reading { ..hour, week_sugar: hour.week_sugar + slip },
+      Reading { ..hour, harvest: Harvest { ..harvest, from_store: harvest.from_store + slip } },
+      Reading { ..hour, harvest: Harvest { ..harvest, from_air: harvest.from_air + slip } },
+      Reading { ..hour, harvest: Harvest { ..harvest, sugar: harvest.sugar + slip } },
+    ] {
+      forged = recent[..i] + [wrong] + recent[i + 1..]
+      expect not opens_with(garden, honest, json.encode(forged))
+    }
+  }
+}
+
+test "a saved hour is refused if its water or its glare couldn't be drawn" {
+  garden = garden_at(36)
+  expect not opens_with(garden, `"reserve":458`, `"reserve":1001`)
+  expect not opens_with(garden, `"glare":0,"water_lost"`, `"glare":1,"water_lost"`)
+}
+
+type Period = Int where 1 <= it <= hours_a_season
+type Step = care(Kind, Care) | vent(Vent) | pour(Kind) | skip(Period)
+
+test "whatever a gardener does, the saved garden opens as it was" (seed: Int, steps: List<Step>) {
+  var garden = Garden(shuffled_forecast(seed))
+  for step in steps {
+    match step {
+      :care(kind, care) => garden.set_care(kind, care)
+      :vent(vent) => garden.vent = vent
+      :pour(kind) => garden.pour(kind)
+      :skip(period) => garden.skip_to_next(period)
+    }
+
+    expect json.try_decode<Garden>(json.encode(garden)) == garden
+  }
 }

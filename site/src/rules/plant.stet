@@ -28,6 +28,38 @@ pub Reading is Json
 
 pub fn Reading.breathed(self) -> Int { @stored + @harvest.from_air }
 
+// What the plant held as the hour began.
+spec fn Reading.acid_before(self) -> Int { @acid - @stored + @harvest.from_store }
+spec fn Reading.loose_before(self) -> Int { @loose + 6 * @harvest.sugar - @harvest.freed() }
+pub spec fn Reading.sugar_before(self) -> Int { @week_sugar - @harvest.sugar }
+
+// Whether the hour began and ended with amounts that a leaf can hold.
+pub spec fn Reading.fits(self, kind: Kind) -> Bool {
+  0 <= @acid_before() <= kind.capacity
+    and 0 <= @acid <= kind.capacity
+    and 0 <= @loose_before() < 6
+    and 0 <= @loose < 6
+    and 0 <= @reserve <= 1000
+}
+
+// Whether just as much carbon moved as the pores, the air and the light allowed.
+pub spec fn Reading.adds_up(self, kind: Kind) -> Bool {
+  by_night = if @pores == :night_breathing and @air.light == 0 { @air.carbon } else { 0 }
+  by_day = if @pores == :day_breathing { @air.carbon } else { 0 }
+  @stored == min(by_night, kind.capacity - @acid_before())
+    and @harvest.from_store == min(@air.light, @acid_before())
+    and @harvest.from_air == min(by_day, @air.light - @harvest.from_store)
+    and 0 <= @glare <= @air.light - @harvest.freed()
+}
+
+pub spec fn Reading.follows(self, earlier: Reading) -> Bool {
+  @acid_before() == earlier.acid and @loose_before() == earlier.loose
+}
+
+pub spec fn Reading.shows(self, plant: Plant) -> Bool {
+  @acid == plant.carbon.acid and @loose == plant.carbon.loose and @reserve == plant.water.reserve
+}
+
 pub type Plant {
   pub readonly carbon: Carbon,
   pub readonly water: Water,

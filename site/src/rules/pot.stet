@@ -35,20 +35,57 @@ pub type Pot {
   // The latest hours, oldest first.
   pub readonly recent: List<Reading> = [],
 }
+  // The remembered hours, which the page draws, keep the rules about carbon too. Each begins where
+  // the one before it ended, and the latest ends where the plant is now.
+  claim every reading in @recent {
+    reading.fits(@plant.kind()) and reading.adds_up(@plant.kind())
+  }
+  claim every i in 1..@recent.size { @recent[i].follows(@recent[i - 1]) }
+  claim if @recent.last() is some(latest) { latest.shows(@plant) }
 
 pub Pot is Json
 
 pub fn Pot.new(kind: Kind) -> Pot { Pot { plant: Plant(kind) } }
 
+// Whether each remembered hour's sugar for the week leads, an hour at a time, to what the record
+// has for that week. `now` is how many hours have gone by.
+pub spec fn Pot.remembers_its_sugar(self, now: Hour) -> Bool {
+  every i, reading in @recent {
+    hour = now - @recent.size + i
+    carried_on = if hour % 168 == 167 {
+      @plant.past_weeks.last()?.sugar == reading.week_sugar
+    } else if i + 1 < @recent.size {
+      @recent[i + 1].sugar_before() == reading.week_sugar
+    } else {
+      @plant.this_week.sugar == reading.week_sugar
+    }
+
+    carried_on and reading.sugar_before() >= 0 and (hour % 168 != 0 or reading.sugar_before() == 0)
+  }
+}
+
 pub fn Pot.pour(edit self) { @plant.pour_by_hand() }
 
 pub fn Pot.pass_hour(edit self, hour: Hour, weather: Weather, vent: Vent) {
   spec earlier = old @plant.past_weeks
+  proved require hour < calendar.hours_a_season
 
   // The record gains a week when one ends, and is never rewritten.
   claim @plant.past_weeks.size == earlier.size + (if hour % 168 == 167 { 1 } else { 0 })
   claim every i, week in earlier { @plant.past_weeks[i] == week }
   claim @plant.kind() == old @plant.kind()
+
+  // The tallies and the remembered hours keep up with the clock.
+  claim if old @plant.this_week.fits_in(hour % 168) {
+    @plant.this_week.fits_in((hour + 1) % 168)
+      and every i in earlier.size..@plant.past_weeks.size { @plant.past_weeks[i].fits_in(168) }
+  }
+
+  claim if (old self).remembers_its_sugar(hour)
+      and old @plant.this_week.fits_in(hour % 168)
+      and old @recent.size <= 48 {
+    @remembers_its_sugar(hour + 1)
+  }
 
   if calendar.since_dusk(hour) == 0 and is_due(@care.watering, calendar.day_of(hour)) {
     @plant.pour()
