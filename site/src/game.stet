@@ -84,7 +84,7 @@ pub fn look_back(hours: Int) {
 }
 
 pub fn set_pace(chosen: Pace) { @pace = chosen }
-pub fn set_vent(vent: Vent) { @saved.change(it => it.vent = vent) }
+pub fn set_vent(vent: Vent) { @saved.change(it => it.set_vent(vent)) }
 
 pub fn select(kind: Kind) {
   @selected = kind

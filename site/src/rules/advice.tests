@@ -51,7 +51,7 @@ fn can_follow(advice: Remedy, vent: Vent, care: Care) -> Bool {
 test "no steady routine gets advice that the controls can't follow" {
   (vent, watering, shade) = (each(Vent.all), each(Watering.all), each(Shade.all))
   var season = Garden(first_forecast)
-  season.vent = vent
+  season.set_vent(vent)
   care = Care { watering, shade }
   for kind in Kind.all { season.set_care(kind, care) }
   season.skip_to_next(calendar.hours_a_season)
@@ -71,7 +71,7 @@ test "nor does a gardener who keeps changing the care" (seed: Int) {
   period = each(calendar.hours_a_week, 42)
   var season = Garden(shuffled_forecast(seed)), rng = random.new(seed), poured = List<Kind>()
   while not season.is_over() {
-    season.vent = Vent.all[rng.below(3)]
+    season.set_vent(Vent.all[rng.below(3)])
     for kind in Kind.all {
       care = Care { watering: Watering.all[rng.below(4)], shade: Shade.all[rng.below(3)] }
       season.set_care(kind, care)

@@ -5,6 +5,7 @@ import ./air { Vent, Weather }
 import ./calendar { Hour, hours_a_season, weeks_a_season }
 import ./kinds { Kind }
 import ./pot { Care, Pot }
+import ./record { Week }
 
 // A season's weather, a week at a time.
 pub type Forecast = List<Weather> where it.size == weeks_a_season
@@ -25,7 +26,7 @@ pub type Garden {
   pub readonly forecast: Forecast,
   // How many hours have gone by.
   pub readonly hour: Hour = 0,
-  pub vent: Vent = :ajar,
+  pub readonly vent: Vent = :ajar,
   pub readonly pots: List<Pot>,
 }
   // There's one pot of each kind, and each has a record of every week that has ended.
@@ -39,8 +40,26 @@ pub type Garden {
   claim every pot in @pots {
     every week in pot.plant.past_weeks { week.fits_in(168) }
   }
+  // Nothing that's done to a garden rewrites its record or its forecast, or turns back its clock.
+  claim every method { @grew_from(old self) }
 
 pub Garden is Json
+
+spec fn Garden.grew_from(self, earlier: Garden) -> Bool {
+  @forecast == earlier.forecast and @hour >= earlier.hour and every i, pot in earlier.pots {
+    every number, week in pot.plant.past_weeks { @pots[i].plant.past_weeks.get(number) == week }
+  }
+}
+
+spec fn Garden.is_set_like(self, other: Garden) -> Bool {
+  @vent == other.vent and every i, pot in other.pots { @pots[i].care == pot.care }
+}
+
+spec fn Garden.differs_only_in(self, kind: Kind, other: Garden) -> Bool {
+  @hour == other.hour
+    and @vent == other.vent
+    and every i, pot in other.pots { i == Int(kind) or @pots[i] == pot }
+}
 
 pub fn Garden.new(take forecast: Forecast) -> Garden {
   Garden { forecast, pots: [Pot(:moonjar), Pot(:turncoat), Pot(:tippler), Pot(:thimble)] }
@@ -56,12 +75,53 @@ pub fn Garden.weather(self) -> Weather { @forecast[@week()] }
 
 pub fn Garden.is_between_weeks(self) -> Bool { @hour > 0 and @hour % calendar.hours_a_week == 0 }
 
-pub fn Garden.set_care(edit self, kind: Kind, care: Care) { @pots[Int(kind)].care = care }
+pub fn Garden.set_vent(edit self, vent: Vent) {
+  claim @vent == vent and @hour == old @hour and @pots == old @pots
 
-pub fn Garden.pour(edit self, kind: Kind) { @pots[Int(kind)].pour() }
+  @vent = vent
+}
+
+pub fn Garden.set_care(edit self, kind: Kind, care: Care) {
+  spec was = old @pot(kind)
+  claim @differs_only_in(kind, old self) and @pot(kind).care == care
+  claim @pot(kind).plant == was.plant and @pot(kind).recent == was.recent
+
+  @pots[Int(kind)].care = care
+}
+
+pub fn Garden.pour(edit self, kind: Kind) {
+  spec was = old @pot(kind)
+  claim @differs_only_in(kind, old self)
+  claim @pot(kind).plant.water == was.plant.watered().water
+  claim @pot(kind).plant.this_week == Week { ..was.plant.this_week, was_watered_by_hand: true }
+  claim @pot(kind).plant.carbon == was.plant.carbon
+  claim @pot(kind).care == was.care and @pot(kind).recent == was.recent
+
+  @pots[Int(kind)].pour()
+}
 
 pub fn Garden.pass_hour(edit self) {
   claim @hour == min(old @hour + 1, hours_a_season)
+  claim @is_set_like(old self)
+
+  // Each pot lives the hour by itself, with the window and the weather of the hour's own week.
+  claim if old @hour < hours_a_season {
+    every i, pot in old @pots {
+      @pots[i] == pot.after_hour(old @hour, @forecast[old @hour / 168], @vent)
+    }
+  } else {
+    self == old self
+  }
+
+  // The hour that each pot adds to its memory has that air, under its own shade.
+  claim every i, pot in @pots {
+    if old @hour < hours_a_season {
+      earlier = (old @pots)[i].recent
+      pot.recent.last() is some(latest)
+        and latest.air == air.air_at(old @hour, @forecast[old @hour / 168], @vent, pot.care.shade)
+        and pot.recent == earlier[if earlier.size < 48 { 0 } else { 1 }..] + [latest]
+    }
+  }
 
   if @is_over() { return }
   weather = @weather()
@@ -72,6 +132,27 @@ pub fn Garden.pass_hour(edit self) {
 // Goes on to the next hour that's a multiple of `period`, such as the end of the week.
 pub fn Garden.skip_to_next(edit self, period: Int) {
   require period > 0
+  claim @hour == min(old @hour - old @hour % period + period, hours_a_season)
+  claim @is_set_like(old self) and @has_had_its_air_since(old @hour)
 
-  for _ in 0..period - @hour % period { @pass_hour() }
+  for passed in 0..period - @hour % period {
+    invariant @hour == min(old @hour + passed, hours_a_season)
+    invariant @grew_from(old self) and @is_set_like(old self)
+    invariant @has_had_its_air_since(old @hour)
+
+    @pass_hour()
+  }
+}
+
+// Whether each remembered hour from `start` on had the air of its pot's shade, the window and its
+// own week's weather.
+spec fn Garden.has_had_its_air_since(self, start: Hour) -> Bool {
+  every pot in @pots {
+    every i, reading in pot.recent {
+      hour = @hour - pot.recent.size + i
+      if hour >= start {
+        reading.air == air.air_at(hour, @forecast[hour / 168], @vent, pot.care.shade)
+      }
+    }
+  }
 }

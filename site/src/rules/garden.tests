@@ -6,7 +6,7 @@ import ./record { Controls, Growth, Week }
 
 fn steady_season(vent: Vent, care: Care) -> Garden {
   var garden = Garden(first_forecast)
-  garden.vent = vent
+  garden.set_vent(vent)
   for kind in Kind.all { garden.set_care(kind, care) }
   garden.skip_to_next(hours_a_season)
   garden
@@ -103,12 +103,12 @@ test "the can comes round at dusk on the nights that were chosen" {
 test "a week remembers how the controls stood at its end, and any watering by hand" {
   var garden = Garden(first_forecast)
   garden.skip_to_next(100)
-  garden.vent = :wide
+  garden.set_vent(:wide)
   garden.set_care(:tippler, Care { watering: :often, shade: :linen })
   garden.skip_to_next(calendar.hours_a_week)
 
   // What's done while the clock waits belongs to the next week.
-  garden.vent = :shut
+  garden.set_vent(:shut)
   garden.set_care(:tippler, Care { watering: :none_at_all, shade: :gauze })
   garden.pour(:tippler)
   for _ in 0..2 { garden.skip_to_next(calendar.hours_a_week) }
@@ -117,6 +117,19 @@ test "a week remembers how the controls stood at its end, and any watering by ha
   expect weeks[0].controls == Controls { watering: :often, shade: :linen, vent: :wide }
   expect weeks[1].controls == Controls { watering: :none_at_all, shade: :gauze, vent: :shut }
   expect weeks.map(week => week.was_watered_by_hand) == [false, true, false]
+}
+
+test "each pot gets its own shade, and the weather changes just as the week does" {
+  // The fifth week is mild, and the sixth is frosty.
+  var garden = garden_at(5 * calendar.hours_a_week - 13)
+  garden.set_vent(:wide)
+  garden.set_care(:turncoat, Care { shade: :gauze })
+  garden.set_care(:thimble, Care { shade: :linen })
+  garden.skip_to_next(5 * calendar.hours_a_week + 1)
+  expect garden.pots.map(pot => pot.recent[34].air.celsius) == [12, 12, 12, 12]
+  expect garden.pots.map(pot => pot.recent[40].air.light) == [8, 6, 8, 3]
+  expect garden.pots.map(pot => pot.recent[46].air.dryness) == [4, 4, 4, 4]
+  expect garden.pots.map(pot => pot.recent[47].air.celsius) == [-3, -3, -3, -3]
 }
 
 test "caring for one plant leaves the others alone" (care: Care) {
@@ -210,7 +223,7 @@ test "whatever a gardener does, the saved garden opens as it was" (seed: Int, st
   for step in steps {
     match step {
       :care(kind, care) => garden.set_care(kind, care)
-      :vent(vent) => garden.vent = vent
+      :vent(vent) => garden.set_vent(vent)
       :pour(kind) => garden.pour(kind)
       :skip(period) => garden.skip_to_next(period)
     }

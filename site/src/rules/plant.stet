@@ -94,7 +94,15 @@ pub fn Plant.is_flowering(self) -> Bool {
   @plump_weeks() >= weeks_to_flower
 }
 
-pub fn Plant.pour(edit self) { @water.pour() }
+pub spec fn Plant.watered(self) -> Plant {
+  Plant { ..self, water: Water { ..@water, soil: min(@water.soil + 400, 600) } }
+}
+
+pub fn Plant.pour(edit self) {
+  claim self == (old self).watered()
+
+  @water.pour()
+}
 
 pub fn Plant.pour_by_hand(edit self) {
   @pour()
@@ -188,6 +196,12 @@ pub fn Plant.live_hour(edit self, air: Air) -> Reading {
 
   tally(edit @this_week, reading, @water.is_sodden())
   reading
+}
+
+// For claims, which can't call a method that edits.
+pub fn Plant.after_hour(take self, air: Air) -> (Plant, Reading) {
+  reading = @live_hour(air)
+  (self, reading)
 }
 
 fn tally(edit week: Week, reading: Reading, is_sodden: Bool) {

@@ -4,7 +4,8 @@ import ./air { Shade, Vent, Weather }
 import ./calendar { Hour }
 import ./kinds { Kind }
 import ./plant { Plant, Reading }
-import ./record { Controls }
+import ./pores
+import ./record { Controls, Week }
 
 pub table Watering | title: Str {
   none_at_all      | "Never"
@@ -68,7 +69,32 @@ pub fn Pot.pour(edit self) { @plant.pour_by_hand() }
 
 pub fn Pot.pass_hour(edit self, hour: Hour, weather: Weather, vent: Vent) {
   spec earlier = old @plant.past_weeks
+  spec own_air = air.air_at(hour, weather, vent, old @care.shade)
+  spec gets_can = hour % 24 == 0 and is_due(old @care.watering, hour % 168 / 24)
+  spec lived = (if gets_can { (old @plant).watered() } else { old @plant }).after_hour(own_air)
   proved require hour < calendar.hours_a_season
+
+  // The plant lives one hour in the air of its own shade, the window and the weather, after a
+  // canful if one is due. That hour is remembered, and only the oldest of 48 is forgotten.
+  claim @plant.carbon == lived.0.carbon and @plant.water == lived.0.water
+  claim @recent == (old @recent)[if old @recent.size < 48 { 0 } else { 1 }..] + [lived.1]
+  claim @recent.last() is some(latest)
+    and latest.air == own_air
+    and latest.pores == pores.decide(@plant.kind(), old @plant.water.reserve, own_air)
+  claim @care == old @care
+
+  // The hour's tallies are kept, and go into the record with the controls if the week is over.
+  claim {
+    is_dim = hour % 24 == 23 and @plant.carbon.acid >= 6
+    tallies = lived.0.this_week
+    week = Week { ..tallies, dim_days: tallies.dim_days + (if is_dim { 1 } else { 0 }) }
+    controls = Controls { watering: @care.watering, shade: @care.shade, vent }
+    if hour % 168 == 167 {
+      @plant.past_weeks.last() == Week { ..week, controls } and @plant.this_week == Week {}
+    } else {
+      @plant.this_week == week
+    }
+  }
 
   // The record gains a week when one ends, and is never rewritten.
   claim @plant.past_weeks.size == earlier.size + (if hour % 168 == 167 { 1 } else { 0 })
@@ -76,6 +102,7 @@ pub fn Pot.pass_hour(edit self, hour: Hour, weather: Weather, vent: Vent) {
   claim @plant.kind() == old @plant.kind()
 
   // The tallies and the remembered hours keep up with the clock.
+  claim if old @recent.size <= 48 { @recent.size == min(old @recent.size + 1, 48) }
   claim if old @plant.this_week.fits_in(hour % 168) {
     @plant.this_week.fits_in((hour + 1) % 168)
       and every i in earlier.size..@plant.past_weeks.size { @plant.past_weeks[i].fits_in(168) }
@@ -97,4 +124,12 @@ pub fn Pot.pass_hour(edit self, hour: Hour, weather: Weather, vent: Vent) {
   if (hour + 1) % calendar.hours_a_week == 0 {
     @plant.end_week(Controls { watering: @care.watering, shade: @care.shade, vent })
   }
+}
+
+// For claims, which can't call a method that edits.
+pub fn Pot.after_hour(take self, hour: Hour, weather: Weather, vent: Vent) -> Pot {
+  proved require hour < calendar.hours_a_season
+
+  @pass_hour(hour, weather, vent)
+  self
 }
