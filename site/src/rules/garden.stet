@@ -103,6 +103,7 @@ pub fn Garden.pour(edit self, kind: Kind) {
 pub fn Garden.pass_hour(edit self) {
   claim @hour == min(old @hour + 1, hours_a_season)
   claim @is_set_like(old self)
+  claim never panics
 
   // Each pot lives the hour by itself, with the window and the weather of the hour's own week.
   claim if old @hour < hours_a_season {
@@ -125,6 +126,9 @@ pub fn Garden.pass_hour(edit self) {
 
   if @is_over() { return }
   weather = @weather()
+
+  // Each week's carbon is limited, so the total can't overflow.
+  prove every pot in @pots { pot.plant.carbon.breathed <= 8 * @hour }
   for edit pot in @pots { pot.pass_hour(@hour, weather, @vent) }
   @hour += 1
 }
@@ -134,6 +138,7 @@ pub fn Garden.skip_to_next(edit self, period: Int) {
   require period > 0
   claim @hour == min(old @hour - old @hour % period + period, hours_a_season)
   claim @is_set_like(old self) and @has_had_its_air_since(old @hour)
+  claim never panics
 
   for passed in 0..period - @hour % period {
     invariant @hour == min(old @hour + passed, hours_a_season)

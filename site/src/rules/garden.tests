@@ -231,3 +231,12 @@ test "whatever a gardener does, the saved garden opens as it was" (seed: Int, st
     expect json.try_decode<Garden>(json.encode(garden)) == garden
   }
 }
+
+test "a skip ends just as watching every hour would" (start: Period, period: Period, care: Care) {
+  var skipped = garden_at(start)
+  skipped.set_care(:tippler, care)
+  var watched = copy skipped
+  skipped.skip_to_next(period)
+  while watched.hour < skipped.hour { watched.pass_hour() }
+  expect watched == skipped
+}
