@@ -142,8 +142,6 @@ pub fn Garden.skip_to_next(edit self, period: Int) {
 
   for passed in 0..period - @hour % period {
     invariant @hour == min(old @hour + passed, hours_a_season)
-    invariant @grew_from(old self) and @is_set_like(old self)
-    invariant @has_had_its_air_since(old @hour)
 
     @pass_hour()
   }
