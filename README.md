@@ -31,25 +31,49 @@ These are **proved**, for every input.
 | Each hour, a plant's pores are decided by its kind, its own water reserve and the air at its leaves, and by nothing else. They open just when it isn't thirsty, the air isn't too cold or too dry for that reserve, and it's dark. A switching kind with plenty of water needs it to be light instead. | pores.stet, plant.stet |
 | An hour with open pores never costs a plant the last tenth of its water. | plant.stet |
 | Carbon comes in only through open pores, and no faster than the air offers it. The store never falls in the dark or rises in the light, and no sugar is made in the dark. | plant.stet |
-| A plant has a record of every week that has ended, which passing time never rewrites. With this week's, their sugar adds up to all that it has made. | plant.stet, pot.stet, garden.stet |
-| A week is plump just when its tallies show enough sugar, and no thirst, sodden soil, glare or day breathing beyond their limits. | record.stet |
+| Each unit of light takes one unit from the store while it lasts, and then from the air if the plant is breathing by day. Every six become a sugar at once. | plant.stet |
+| In each hour of the garden, every plant lives one hour in the air of its own shade, the window and that week's weather. | pot.stet, garden.stet |
+| The last 48 hours are remembered as they were lived. Each keeps the rules about carbon and begins where the one before ended, and the latest has the plant's own store and water. | plant.stet, pot.stet, garden.stet |
+| A plant has a record of every week that has ended. No hour, skip, pour, or change of care or of the window rewrites it. | garden.stet |
+| Each hour adds just what happened in it to the week's tallies, and carbon counts as the night's if it came in the dark. All the weeks add up to the carbon that the plant has breathed, and to the sugar that it has made. | plant.stet, pot.stet |
+| A week is parched, floppy, soggy, scorched or stunted just when that's the first of those limits that its tallies break, and otherwise it's plump. A plant flowers just when it has nine plump weeks. | record.stet, plant.stet |
+| Every week that isn't plump gets a note. Any advice in it can be followed from where the controls stood as the week ended. It's never more light for a scorched plant, more shade for a stunted one, more water for a soggy or floppy one, or a wider window after twelve hours of frost or of dry night air. | advice.stet, pot.stet |
+| A pour or a change of care touches only its own pot. A skip stops at the hour that was asked for, or at the season's end. Passing time never panics. | garden.stet |
+
+The proofs stop at the `Garden`, and say nothing of what the page does with it, or of starting over,
+which replaces it. They take the air and the can's nights from the same code that the garden uses. A
+week that an older version of the page saved doesn't know its controls, so it keeps the advice that
+it had, which they may not allow.
+
+These are **checked whenever a saved garden is read**. If one fails, the garden is refused, and a new
+season begins.
+
+- Each plant and each remembered hour keeps the rules about carbon, and those hours lead, one by
+  one, to the plant's store and its week's sugar. The latest has the plant's water.
+- The record adds up to the plant's carbon and sugar. No week made sugar before the carbon for it
+  came in, or counted more than its hours allow.
+
+The season isn't played again, so an edit that keeps all of that true is believed, such as one to an
+hour's temperature, or one that moves some of a week's carbon from night to day.
 
 These are **only tested**.
 
 - How the weather, the window and the shade make the air, apart from there being light just by day.
-- When the can comes round, how fast water moves, and every weekly tally but the sugar.
+- When the can comes round, and how fast water moves.
+- That a skip ends exactly as watching each of its hours would.
 - The balance. A careful gardener can flower all four in the three seasons that are tried, and no one
   routine for all four does so in the first season. Plenty of water makes the switching kinds fast
   and floppy.
-- That the advice names the right cause, and that the controls let you follow it.
-- Everything that's drawn or said, the controls, and saving. A saved garden that breaks the rules
-  about carbon is refused, and a new season begins.
+- That the advice for a scorched or stunted week names the right cause.
+- Everything that's drawn or said, the controls, and that a saved garden opens as it was left.
 
 ## Choices that the brief left open
 
 - The night window is shared, so what suits one plant may not suit its neighbor.
 - A full store doesn't shut the pores, since the brief has them decided by water and air alone.
 - No plant dies. A bad week only leaves its mark.
+- A week's advice goes by the controls at its end, and doesn't change when they do. Water and acid
+  carry over, so if every cure is already in place, the note is "It was still recovering."
 - A season opens on its second night, so that there's a rhythm to see. The first season's weather
   is always the same, and later ones shuffle its weeks.
 - The numbers are made up for play, apart from the six carbons in a sugar.
