@@ -56,6 +56,33 @@ test "a plant with no shade isn't told to have more light" {
   expect tab.texts(css(".verdict strong"))[0] == "Moonjar: Plump"
 }
 
+test "a plant that has the most water there is isn't told to have more" {
+  tab = open_tab("/")
+  tab.click("Never")
+  for _ in 0..3 { tab.click("Finish week") }
+  tab.click("4 times")
+  tab.click("Finish week")
+  expect tab.is_visible("The soil is sodden.")
+  expect tab.texts(css(".verdict"))[0] == "Moonjar: Stunted It was still recovering."
+}
+
+test "after a dry wind, the advice offers only the water and the window that are left" {
+  (watering, window, tip) = each(
+    ("Once", "Wide", "More water, or less draft."),
+    ("4 times", "Wide", "Keep the draft out."),
+    ("Once", "Shut", "Give it more shade."),
+  )
+  tab = open_tab("/")
+  tab.click("Twice")
+  for _ in 0..8 { tab.click("Finish week") }
+  tab.click("Wide")
+  for _ in 0..12 { tab.press("d") }
+  tab.click(watering)
+  tab.click(window)
+  tab.click("Finish week")
+  expect tab.texts(css(".verdict"))[0] == "Moonjar: Scorched {tip}"
+}
+
 test "a plant flowers in its ninth plump week, with a bell for each" {
   tab = open_tab("/")
   tab.click(css(".label.thimble"))
