@@ -25,16 +25,19 @@ pub fn remedy(week: Week, kind: Kind) -> Remedy? {
   spec growth = week.growth(kind)
   claim (result is none) == (growth == :plump)
 
-  // The controls can follow it, from where they stood as the week ended. More water is always
-  // possible, since a gardener can water by hand.
+  // The controls can follow all of it, from where they stood as the week ended.
   claim if week.controls is some(controls) and result is some(advice) {
+    can_water_more = controls.watering != :often
+    can_close = any vent: Vent { vent.outside_percent < controls.vent.outside_percent }
     match advice {
+      :more_water => can_water_more
       :less_water => controls.watering != :none_at_all or week.was_watered_by_hand
       :more_shade => any shade: Shade { shade.light_percent < controls.shade.light_percent }
       :less_shade => any shade: Shade { shade.light_percent > controls.shade.light_percent }
       :more_air => any vent: Vent { vent.carbon > controls.vent.carbon }
-      :warmer_nights => any vent: Vent { vent.outside_percent < controls.vent.outside_percent }
-      :more_water | :damper_nights | :patience => true
+      :warmer_nights => can_close
+      :damper_nights => can_water_more and can_close
+      :patience => true
     }
   }
 

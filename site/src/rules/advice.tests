@@ -36,10 +36,11 @@ test "a dim week that ended unshaded is blamed on the window only if that's too 
   expect remedy(Week { ..dim, cold_hours: 12 }, :moonjar) == :patience
 }
 
-// More water is always possible, since a gardener can water by hand.
 fn can_follow(advice: Remedy, vent: Vent, care: Care) -> Bool {
   match advice {
-    :more_water | :damper_nights | :patience => true
+    :patience => true
+    :more_water => care.watering != :often
+    :damper_nights => care.watering != :often and vent != :shut
     :less_water => care.watering != :none_at_all
     :more_shade => care.shade != :linen
     :less_shade => care.shade != :bare
