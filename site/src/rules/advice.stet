@@ -13,6 +13,7 @@ pub table Remedy | tip: Str {
   more_air       | "Open the window wider."
   warmer_nights  | "Keep the frost out."
   damper_nights  | "More water, or less draft."
+  less_draft     | "Keep the draft out."
   patience       | "It was still recovering."
 }
 
@@ -35,14 +36,17 @@ pub fn remedy(week: Week, kind: Kind) -> Remedy? {
       :more_shade => any shade: Shade { shade.light_percent < controls.shade.light_percent }
       :less_shade => any shade: Shade { shade.light_percent > controls.shade.light_percent }
       :more_air => any vent: Vent { vent.carbon > controls.vent.carbon }
-      :warmer_nights => can_close
+      :warmer_nights | :less_draft => can_close
       :damper_nights => can_water_more and can_close
       :patience => true
     }
   }
 
   // Patience is never offered in place of the plain cure.
-  claim if growth == :parched { result == :more_water }
+  claim if growth == :parched {
+    result == (if week.controls?.watering != :often { Remedy.more_water } else { Remedy.patience })
+  }
+
   claim if growth is :soggy | :floppy {
     is_watered = week.controls?.watering != :none_at_all or week.was_watered_by_hand
     result == (if is_watered { Remedy.less_water } else { Remedy.patience })
@@ -76,7 +80,7 @@ fn for_missed_nights(week: Week) -> List<Remedy> {
   if week.cold_hours >= telling_hours { found.push(:warmer_nights) }
   if week.resting_hours >= telling_hours { found.push(:less_water) }
   if week.thirsty_hours >= telling_hours { found.push(:more_water) }
-  if week.dry_hours >= telling_hours { found.push(:damper_nights) }
+  if week.dry_hours >= telling_hours { found.extend([:damper_nights, :less_draft]) }
   found
 }
 
@@ -100,11 +104,13 @@ fn is_window_too_narrow(week: Week, kind: Kind) -> Bool {
 fn has_room_for(cure: Remedy, week: Week) -> Bool {
   controls = week.controls else return true
   match cure {
+    :more_water => controls.watering != :often
     :less_water => controls.watering != :none_at_all or week.was_watered_by_hand
     :more_shade => controls.shade != :linen
     :less_shade => controls.shade != :bare
     :more_air => controls.vent != :wide
-    :warmer_nights => controls.vent != :shut
-    :more_water | :damper_nights | :patience => true
+    :warmer_nights | :less_draft => controls.vent != :shut
+    :damper_nights => controls.watering != :often and controls.vent != :shut
+    :patience => true
   }
 }

@@ -1,4 +1,5 @@
 import random
+import ./air { Weather }
 import ./garden { Garden, first_forecast, shuffled_forecast }
 import ./pot { Care, Watering }
 import ./record { Controls }
@@ -36,6 +37,21 @@ test "a dim week that ended unshaded is blamed on the window only if that's too 
   expect remedy(Week { ..dim, cold_hours: 12 }, :moonjar) == :patience
 }
 
+// This is why a thirsty plant that's on "4 times" needs only patience.
+test "the most frequent watering ends any thirst within a day, and keeps it away" {
+  var season = Garden(List.filled(calendar.weeks_a_season, each(Weather.all)))
+  season.set_vent(each(Vent.all))
+  for kind in Kind.all { season.set_care(kind, Care { watering: :none_at_all }) }
+  season.skip_to_next(3 * calendar.hours_a_week)
+  expect season.pots.all(pot => pot.plant.water.reserve == 0)
+  for kind in Kind.all { season.set_care(kind, Care { watering: :often }) }
+  season.skip_to_next(6 * calendar.hours_a_week)
+  for pot in season.pots {
+    expect pot.plant.past_weeks[3].thirsty_hours < calendar.hours_a_day
+    expect pot.plant.past_weeks[4..].map(week => week.thirsty_hours) == [0, 0]
+  }
+}
+
 fn can_follow(advice: Remedy, vent: Vent, care: Care) -> Bool {
   match advice {
     :patience => true
@@ -45,7 +61,7 @@ fn can_follow(advice: Remedy, vent: Vent, care: Care) -> Bool {
     :more_shade => care.shade != :linen
     :less_shade => care.shade != :bare
     :more_air => vent != :wide
-    :warmer_nights => vent != :shut
+    :warmer_nights | :less_draft => vent != :shut
   }
 }
 
