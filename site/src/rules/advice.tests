@@ -37,6 +37,23 @@ test "a dim week that ended unshaded is blamed on the window only if that's too 
   expect remedy(Week { ..dim, cold_hours: 12 }, :moonjar) == :patience
 }
 
+// A Tippler's sunny third week, after two with the care that it starts with.
+fn sunny_week(care: Care) -> Week {
+  var season = Garden(first_forecast)
+  season.skip_to_next(2 * calendar.hours_a_week)
+  season.set_care(:tippler, care)
+  season.skip_to_next(calendar.hours_a_week)
+  season.pot(:tippler).plant.past_weeks[2]
+}
+
+test "a scorched plant that has begun to breathe by day needs shade, and not less water" {
+  week = sunny_week(Care { watering: :twice_weekly })
+  expect week.growth(:tippler) == :scorched and week.resting_hours >= 12
+  expect sunny_week(Care { watering: :weekly }).glare > week.glare
+  expect sunny_week(Care { watering: :twice_weekly, shade: :gauze }).glare < week.glare
+  expect remedy(week, :tippler) == :more_shade
+}
+
 // This is why a thirsty plant that's on "4 times" needs only patience.
 test "the most frequent watering ends any thirst within a day, and keeps it away" {
   var season = Garden(List.filled(calendar.weeks_a_season, each(Weather.all)))
