@@ -54,9 +54,22 @@ pub fn remedy(week: Week, kind: Kind) -> Remedy? {
 
   claim if growth == :scorched and result == :patience { week.controls?.shade == :linen }
 
-  // Advice never makes the trouble worse.
-  claim if growth == :scorched { result != :less_shade }
-  claim if growth == :stunted { result != :more_shade }
+  // Each tip answers trouble that the week had. Only less light, or more carbon for the light to
+  // work on, eases a scorch, and a plant that breathes by day has carbon just when the sun is up.
+  claim if result is some(advice) {
+    lacks_carbon = growth is :scorched | :stunted
+    match advice {
+      :more_water => growth == :parched or (lacks_carbon and week.thirsty_hours >= 12)
+      :less_water => growth is :soggy | :floppy or (growth == :stunted and week.resting_hours >= 12)
+      :more_shade => growth == :scorched
+      :less_shade => growth == :stunted and week.dim_days >= 3
+      :more_air => growth == :stunted
+      :warmer_nights => lacks_carbon and week.cold_hours >= 12
+      :damper_nights | :less_draft => lacks_carbon and week.dry_hours >= 12
+      :patience => true
+    }
+  }
+
   claim if week.cold_hours >= 12 or week.dry_hours >= 12 { result != :more_air }
 
   if week.growth(kind) == :plump { return none }
