@@ -82,7 +82,7 @@ fn cures(week: Week, kind: Kind) -> List<Remedy> {
     :plump => []
     :parched => [:more_water]
     :floppy | :soggy => [:less_water]
-    :scorched => for_missed_nights(week) + [:more_shade]
+    :scorched => for_missed_nights(week).filter(cure => cure != :less_water) + [:more_shade]
     :stunted => for_stunting(week, kind)
   }
 }

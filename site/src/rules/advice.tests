@@ -9,7 +9,7 @@ test "scorching is blamed on the sun only if the store was being filled" {
   expect remedy(Week { glare: 50, cold_hours: 12 }, :moonjar) == :warmer_nights
   expect remedy(Week { glare: 50, dry_hours: 12 }, :moonjar) == :damper_nights
   expect remedy(Week { glare: 50, thirsty_hours: 12 }, :moonjar) == :more_water
-  expect remedy(Week { glare: 50, resting_hours: 12 }, :tippler) == :less_water
+  expect remedy(Week { glare: 50, resting_hours: 12 }, :tippler) == :more_shade
 }
 
 test "a stunted plant needs light if its store didn't empty, and otherwise air" {
@@ -19,8 +19,12 @@ test "a stunted plant needs light if its store didn't empty, and otherwise air" 
 
 test "a cure that's already in place gives way to the next, and then to patience" {
   unwatered = Controls { watering: :none_at_all, shade: :gauze, vent: :shut }
-  burned = Week { glare: 50, resting_hours: 12, controls: unwatered }
-  expect remedy(Week { ..burned, was_watered_by_hand: true }, :tippler) == :less_water
+  rested = Week { resting_hours: 12, dim_days: 3, controls: unwatered }
+  expect remedy(Week { ..rested, was_watered_by_hand: true }, :tippler) == :less_water
+  expect remedy(Week { ..rested, thirsty_hours: 12 }, :tippler) == :more_water
+  expect remedy(rested, :tippler) == :less_shade
+
+  burned = Week { glare: 50, cold_hours: 12, controls: unwatered }
   expect remedy(Week { ..burned, thirsty_hours: 12 }, :tippler) == :more_water
   expect remedy(burned, :tippler) == :more_shade
   expect remedy(Week { ..burned, controls: Controls { ..unwatered, shade: :linen } }, :tippler)
