@@ -122,6 +122,16 @@ test "starting over in the middle of a season asks first" {
   expect tab.is_visible("Week 1, night 2")
 }
 
+test "growing another season asks first too, since it ends the finished plants" {
+  tab = open_tab("/")
+  for _ in 0..12 { tab.click("Finish week") }
+  finished = tab.stored(:local, "windowsill")
+  tab.click("Grow another season")
+  expect tab.is_visible("These four plants and their records will be lost.")
+  tab.press("escape")
+  expect tab.is_visible("Season over") and tab.stored(:local, "windowsill") == finished
+}
+
 test "a plump week that ends in thirst comes with a warning" {
   tab = open_tab("/")
   for _ in 0..10 { tab.click("Finish week") }
