@@ -16,6 +16,9 @@ import ./views/report { Bulletin, Verdicts }
 import ./views/rosette { LeafPaints }
 import ./views/sill { Sill }
 
+// The plants are never replaced until the gardener has agreed to lose them.
+claim before game.start_season() { dialog.confirm returned true }
+
 fn start_over() {
   game.pause()
   is_sure = await dialog.confirm(
