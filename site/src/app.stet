@@ -19,18 +19,6 @@ import ./views/sill { Sill }
 // The plants are never replaced until the gardener has agreed to lose them.
 claim before game.start_season() { dialog.confirm returned true }
 
-fn start_over() {
-  game.pause()
-  is_sure = await dialog.confirm(
-    "Start over?",
-    detail: "These four plants and their records will be lost.",
-    accept: "Start a new season",
-    decline: "Keep growing",
-    is_destructive: true,
-  )
-  if is_sure { game.start_season() }
-}
-
 view Page() {
   var shows_guide = false
 
@@ -71,7 +59,7 @@ view Page() {
       <p>
         "The plants are invented, but the trick is real. Botanists call it crassulacean acid metabolism."
       </p>
-      <button class="small" on.click={await start_over()}>"Start over"</button>
+      <button class="small" on.click={await game.start_over()}>"Start over"</button>
     </footer>
     if @shows_guide { <Guide on.close={@shows_guide = false}/> }
     <LeafPaints/>

@@ -1,5 +1,6 @@
 // The page's state, and everything that changes it.
 import storage
+import widgets/dialog
 
 import ./rules/air { Shade, Vent }
 import ./rules/calendar
@@ -39,7 +40,19 @@ fn new_season(take forecast: Forecast) -> Garden {
   season
 }
 
-pub fn start_season() {
+pub fn start_over() {
+  pause()
+  is_sure = await dialog.confirm(
+    "Start over?",
+    detail: "These four plants and their records will be lost.",
+    accept: "Start a new season",
+    decline: if @garden.is_over() { "Keep them" } else { "Keep growing" },
+    is_destructive: true,
+  )
+  if is_sure { start_season() }
+}
+
+fn start_season() {
   @saved.set(new_season(shuffled_forecast(Random.below(1_000_000))))
   stand_by()
   @is_playing = true

@@ -25,7 +25,7 @@ pub view Bulletin() {
       }
     </p>
     if @garden.is_over() {
-      <button class="small primary" on.click={game.start_season()}>
+      <button class="small primary" on.click={await game.start_over()}>
         <Icon name={icons.sprout}/>"Grow another season"
       </button>
     } else if @garden.is_between_weeks() and not game.is_playing {

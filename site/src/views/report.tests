@@ -106,6 +106,7 @@ test "another season starts with new plants and the weeks in a new order" {
   expect bulletin(tab).starts_with("The season is over. None flowered")
   tab.click(css(".week:nth-of-type(5)"))
   tab.click("Grow another season")
+  tab.click("Start a new season")
   expect tab.count(css(".leaf[data-week]")) == 0 and tab.count(css(".faded")) == 0
   expect tab.is_visible("Week 1, night 2") and tab.is_visible("Pause")
   expect tab.texts(css(".forecast li")) != first_weeks
@@ -128,7 +129,7 @@ test "growing another season asks first too, since it ends the finished plants" 
   finished = tab.stored(:local, "windowsill")
   tab.click("Grow another season")
   expect tab.is_visible("These four plants and their records will be lost.")
-  tab.press("escape")
+  tab.click("Keep them")
   expect tab.is_visible("Season over") and tab.stored(:local, "windowsill") == finished
 }
 
