@@ -81,6 +81,24 @@ test "a saved garden is refused if its latest hour disagrees with the plant" {
   expect tab.texts(css(".ledger"))[0].ends_with(" {shown} in the store")
 }
 
+const unreadable_notice =
+  "Your saved garden couldn't be read. If you play on, this one takes its place."
+
+test "a saved garden that can't be read isn't replaced behind the gardener's back" {
+  tab = open_tab("/")
+  for _ in 0..3 { tab.click("Finish week") }
+  honest = tab.stored(:local, "windowsill") else panic("nothing was saved")
+  damaged = honest.replace(`"ajar"`, `"agape"`)
+  tab.store(:local, "windowsill", damaged)
+  tab.reload()
+  wait(1m)
+  expect tab.stored(:local, "windowsill") == damaged and tab.is_visible(unreadable_notice)
+
+  tab.click("To dawn")
+  expect time(tab) == "06:00 Week 1, day 2" and not tab.is_visible(unreadable_notice)
+  expect tab.stored(:local, "windowsill.unread") == damaged
+}
+
 test "a garden that was saved before weeks remembered their care still opens" {
   tab = open_tab("/")
   tab.click("Finish week")
