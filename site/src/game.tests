@@ -1,3 +1,4 @@
+import json
 import test_tabs { BrowserTab, css, open_tab, wait }
 
 with test_tabs
@@ -97,6 +98,24 @@ test "a saved garden that can't be read isn't replaced behind the gardener's bac
   tab.click("To dawn")
   expect time(tab) == "06:00 Week 1, day 2" and not tab.is_visible(unreadable_notice)
   expect tab.stored(:local, "windowsill.unread") == damaged
+}
+
+test "opening the page changes no save, and it either shows it or says why not" (
+  at: u16,
+  junk: Text,
+) {
+  tab = open_tab("/")
+  tab.click("To dawn")
+  honest = tab.stored(:local, "windowsill") else panic("nothing was saved")
+  cut = at % honest.size
+  text = each(honest, honest[..cut] + junk, honest[..cut] + junk + honest[cut + 1..])
+  tab.store(:local, "windowsill", text)
+  tab.reload()
+  wait(2s)
+  expect tab.stored(:local, "windowsill") == text
+  is_readable = json.try_decode<Garden>(text) is not none
+  expect tab.is_visible(unreadable_notice) == not is_readable
+  expect time(tab) == (if is_readable { "06:00 Week 1, day 2" } else { "22:00 Week 1, night 2" })
 }
 
 test "a garden that was saved before weeks remembered their care still opens" {
