@@ -20,9 +20,11 @@ pub table Pace | title: Str | hour_takes: Duration {
 live saved = storage.slot("windowsill", new_season(first_forecast), on.outside_change: stand_by())
 
 pub live garden = @saved.value
+pub live is_save_unreadable = @saved.is_unreadable
 
-// Someone who comes back finds the clock stopped, and the plants as they were left.
-pub var is_playing = @saved.found is none
+// Someone who comes back finds the clock stopped, and the plants as they were left. It stays
+// stopped over a save that can't be read, too, since its first hour would replace that.
+pub var is_playing = @saved.found is none and not @is_save_unreadable
 pub var pace = Pace.slow
 pub var selected = Kind.moonjar
 

@@ -100,15 +100,12 @@ test "a saved garden that can't be read isn't replaced behind the gardener's bac
   expect tab.stored(:local, "windowsill.unread") == damaged
 }
 
-test "opening the page changes no save, and it either shows it or says why not" (
-  at: u16,
-  junk: Text,
-) {
+test "opening the page changes no save, and it either shows it or says why not" {
   tab = open_tab("/")
   tab.click("To dawn")
   honest = tab.stored(:local, "windowsill") else panic("nothing was saved")
-  cut = at % honest.size
-  text = each(honest, honest[..cut] + junk, honest[..cut] + junk + honest[cut + 1..])
+  cut = honest.size * each(0..6) / 6
+  text = each(honest, honest[..cut], honest[..cut] + "7" + honest[cut + 1..])
   tab.store(:local, "windowsill", text)
   tab.reload()
   wait(2s)

@@ -2,6 +2,7 @@
 p { margin: 0; font-size: 0.86rem; line-height: 1.3; color: var(--muted-foreground) }
 p strong { color: var(--foreground) }
 .bulletin button { flex: none }
+.unreadable { padding: 0.5rem 0.75rem; border-radius: 8px; background: var(--card); color: var(--alarm) }
 
 .verdicts { position: absolute; inset: 16.5% 0 auto; z-index: 1; display: grid; grid-template-columns: repeat(4, minmax(0, 1fr)); margin: 0; padding: 0; list-style: none }
 li { margin: 0; padding: 0 7%; animation: drop 0.35s ease-out }

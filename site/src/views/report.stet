@@ -12,6 +12,11 @@ pub view Bulletin() {
   live garden = game.garden
   live weather = @garden.weather()
 
+  if game.is_save_unreadable {
+    <p class="unreadable" role="alert">
+      "Your saved garden couldn't be read. If you play on, this one takes its place."
+    </p>
+  }
   <div class="bulletin">
     <p role="status">
       if @garden.is_over() {
