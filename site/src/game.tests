@@ -34,6 +34,23 @@ test "two tabs share one garden, and its clock never runs double" {
   expect first.texts(css(".care [aria-pressed=true]")) == ["Twice", "Linen", "Ajar"]
 }
 
+// Clicks `first`, and then `second` in a tab that's behind, as one that was frozen would be.
+fn click_unaware(tab: BrowserTab, first: Str, second: Str) {
+  before = tab.stored(:local, "windowsill")
+  tab.click(first)
+  after = tab.stored(:local, "windowsill")
+  tab.store(:local, "windowsill", before)
+  tab.store(:local, "windowsill", after, is_heard: false)
+  tab.click(second)
+}
+
+test "choosing the watering doesn't undo a shade that another tab has just chosen" {
+  tab = open_tab("/")
+  tab.click("Finish week")
+  click_unaware(tab, "Linen", "Twice")
+  expect tab.texts(css(".care [aria-pressed=true]")) == ["Twice", "Linen", "Ajar"]
+}
+
 test "a tab that's looking back copes with a new season from another" {
   first = open_tab("/")
   first.click("Finish week")
