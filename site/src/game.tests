@@ -51,6 +51,18 @@ test "choosing the watering doesn't undo a shade that another tab has just chose
   expect tab.texts(css(".care [aria-pressed=true]")) == ["Twice", "Linen", "Ajar"]
 }
 
+test "a tab that's behind does to the garden just what one that's up to date would" {
+  controls = ["Twice", "Linen", "Wide", "Water now", "Finish week"]
+  (first, second) = (each(controls), each(controls))
+  (behind, current) = (open_tab("/"), open_tab("/", browser: "another"))
+  behind.click("Finish week")
+  current.click("Finish week")
+  click_unaware(behind, first, second)
+  current.click(first)
+  current.click(second)
+  expect behind.stored(:local, "windowsill") == current.stored(:local, "windowsill")
+}
+
 test "a tab that's looking back copes with a new season from another" {
   first = open_tab("/")
   first.click("Finish week")
