@@ -110,16 +110,18 @@ pub fn toggle_week(week: Int) {
   @picked_week = if @picked_week == week { none } else { week }
 }
 
-pub fn set_shade(shade: Shade) { set_care(Care { ..@selected_pot.care, shade }) }
-pub fn set_watering(watering: Watering) { set_care(Care { ..@selected_pot.care, watering }) }
-
-fn set_care(care: Care) {
+// These read the garden inside the change, where it's the newest that any tab has saved.
+pub fn set_shade(shade: Shade) {
   kind = @selected
-  @saved.change(it => it.set_care(kind, care))
+  @saved.change(it => it.set_care(kind, Care { ..it.pot(kind).care, shade }))
+}
+
+pub fn set_watering(watering: Watering) {
+  kind = @selected
+  @saved.change(it => it.set_care(kind, Care { ..it.pot(kind).care, watering }))
 }
 
 pub fn pour() {
-  if @garden.is_over() { return }
   kind = @selected
-  @saved.change(it => it.pour(kind))
+  @saved.change(it => if not it.is_over() { it.pour(kind) })
 }
