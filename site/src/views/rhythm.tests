@@ -1,4 +1,7 @@
+import json
 import test_tabs { BrowserTab, css, open_tab, wait }
+
+import ../rules/garden { Garden, first_forecast }
 
 with test_tabs
 
@@ -51,6 +54,14 @@ test "looking back goes no further than the season's first hour" {
   tab.type("Look back", "-47")
   expect tab.texts(css(".air"))[0].starts_with("18:00 to 19:00")
   expect tab.count(css(".acid .filled")) == 5
+}
+
+test "a saved garden with no hours yet has nothing to look back at" {
+  tab = open_tab("/")
+  tab.store(:local, "windowsill", json.encode(Garden(first_forecast)))
+  tab.reload()
+  tab.type("Look back", "-5")
+  expect tab.value("Look back") == "0" and tab.count(css(".acid-bar")) == 0
 }
 
 test "the chart's lines stand at a Turncoat's 20% and 75%" {
