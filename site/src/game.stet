@@ -8,6 +8,9 @@ import ./rules/garden { Forecast, Garden, first_forecast, shuffled_forecast }
 import ./rules/kinds { Kind }
 import ./rules/pot { Care, Watering }
 
+// No index, sum or contract in this file can fail, whatever garden was saved.
+must only panic explicitly
+
 // A season opens in the middle of its second night, so that there's already a rhythm to see.
 const opening_hour = 28
 
@@ -78,6 +81,8 @@ task keep_time {
 
 // The clock waits at the end of each week, so that the gardener can plan for the next.
 fn skip_to_next(period: Int) {
+  require period > 0
+
   @hours_back = 0
   @saved.change(it => it.skip_to_next(period))
   if @garden.is_between_weeks() { @is_playing = false }
