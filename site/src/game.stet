@@ -100,7 +100,7 @@ pub fn pause() { @is_playing = false }
 
 pub fn look_back(hours: Int) {
   pause()
-  @hours_back = hours.clamp(0, @selected_pot.recent.size - 1)
+  @hours_back = hours.clamp(0, max(@selected_pot.recent.size - 1, 0))
 }
 
 pub fn set_pace(chosen: Pace) { @pace = chosen }
