@@ -53,6 +53,12 @@ pub fn remedy(week: Week, kind: Kind) -> Remedy? {
   }
 
   claim if growth == :scorched and result == :patience { week.controls?.shade == :linen }
+  claim if growth is :scorched | :stunted and result == :patience {
+    week.controls is some(controls)
+      and (week.thirsty_hours < 12 or controls.watering == :often)
+      and (max(week.cold_hours, week.dry_hours) < 12 or controls.vent == :shut)
+      and (growth == :scorched or week.dim_days < 3 or controls.shade == :bare)
+  }
 
   // Each tip answers trouble that the week had. Only less light, or more carbon for the light to
   // work on, eases a scorch, and a plant that breathes by day has carbon just when the sun is up.

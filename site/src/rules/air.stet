@@ -44,7 +44,7 @@ const room = Air { light: 0, carbon: 8, dryness: 2, celsius: 19 }
 const sun_percent: List<Int> = [20, 45, 65, 80, 95, 100, 100, 95, 80, 65, 45, 20]
 
 pub fn air_at(hour: Hour, weather: Weather, vent: Vent, shade: Shade) -> Air {
-  claim (result.light == 0) == calendar.is_night(hour)
+  claim (result.light == 0) == (hour % 24 < 12)
   claim never panics
 
   if calendar.is_night(hour) { night_air(weather, vent) } else { day_air(hour, weather, shade) }

@@ -33,6 +33,14 @@ pub fn decide(kind: Kind, reserve: Reserve, air: Air) -> Pores {
   spec is_safe = reserve >= 200 and air.celsius >= 5 and 100 * air.dryness <= reserve + 100
   claim (result == :night_breathing) == (is_safe and air.light == 0 and not has_plenty)
   claim (result == :day_breathing) == (is_safe and air.light > 0 and has_plenty)
+  claim result.is_open == (is_safe and (air.light > 0) == has_plenty)
+
+  // The reason that's given for shut pores, which the week's tallies count, is the true one.
+  spec is_due_to_open = reserve >= 200 and (air.light > 0) == has_plenty
+  claim (result == :too_thirsty) == (reserve < 200)
+  claim (result == :shut_for_the_night) == (reserve >= 200 and air.light == 0 and has_plenty)
+  claim (result == :too_cold) == (is_due_to_open and air.celsius < 5)
+  claim (result == :too_dry) == (is_due_to_open and air.celsius >= 5 and not is_safe)
 
   // Opening its pores never costs a plant the last tenth of its water.
   claim if result.is_open { reserve - water_lost(result, air) >= 100 }
