@@ -20,6 +20,20 @@ flowers.
 
 It's written in Stet, whose pages are experimental. It has only been tried in Chromium.
 
+## Questions for the owner
+
+- **Should advice be worked out by trying the week again?** It's a rule of thumb, which looks only at
+  the week's tallies and not at the weather to come. In about 27,000 scorched or stunted weeks of
+  random care, following it from the start of that week helped in 94%, did nothing in 5%, and made
+  the trouble worse in 0.7%. A Moonjar that was shut in through a dry wind, for one, can be told to
+  open the window.
+- **Should a week that an older version saved get advice at all?** It doesn't know its controls, so
+  it can be told "Give it more light" when it had no shade. The alternative is to say nothing.
+- **Should an edited save be caught?** One that stays self-consistent is believed, so someone can
+  turn a scorched week plump. Catching that means saving every change of care, and replaying them.
+- **Should saves outlast a browser's crash?** A browser that's killed can lose its last minute of
+  saves, which may be several weeks. Stet has a safer area, but saved gardens would have to be moved.
+
 ## The rules that it keeps
 
 These are **proved**, for every input.
@@ -28,7 +42,7 @@ These are **proved**, for every input.
 |-|-|
 | A plant never has more sugar than a sixth of the carbon that it has breathed in. Each whole unit is in the store, in a sugar, or among the fewer than six that are waiting to make one. | carbon.stet |
 | A leaf's store never exceeds its capacity or falls below empty. Breathing at night, it takes all that the air offers until it's full. | carbon.stet, plant.stet |
-| Each hour, a plant's pores are decided by its kind, its own water reserve and the air at its leaves, and by nothing else. They open just when it isn't thirsty, the air isn't too cold or too dry for that reserve, and it's dark. A switching kind with plenty of water needs it to be light instead. | pores.stet, plant.stet |
+| Each hour, a plant's pores are decided by its kind, its own water reserve and the air at its leaves, and by nothing else. They open just when it isn't thirsty, the air isn't too cold or too dry for that reserve, and it's dark. A switching kind with plenty of water needs it to be light instead. When they stay shut, the reason that's given is the true one. | pores.stet, plant.stet |
 | An hour with open pores never costs a plant the last tenth of its water. | plant.stet |
 | Carbon comes in only through open pores, and no faster than the air offers it. The store never falls in the dark or rises in the light, and no sugar is made in the dark. | plant.stet |
 | Each unit of light takes one unit from the store while it lasts, and then from the air if the plant is breathing by day. Every six become a sugar at once. | plant.stet |
@@ -37,16 +51,20 @@ These are **proved**, for every input.
 | A plant has a record of every week that has ended. No hour, skip, pour, or change of care or of the window rewrites it. | garden.stet |
 | Each hour adds just what happened in it to the week's tallies, and carbon counts as the night's if it came in the dark. All the weeks add up to the carbon that the plant has breathed, and to the sugar that it has made. | plant.stet, pot.stet |
 | A week is parched, floppy, soggy, scorched or stunted just when that's the first of those limits that its tallies break, and otherwise it's plump. A plant flowers just when it has nine plump weeks. | record.stet, plant.stet |
-| Every week that isn't plump gets a note. Any advice in it can be followed from where the controls stood as the week ended. It's never more light for a scorched plant, more shade for a stunted one, more water for a soggy or floppy one, or a wider window after twelve hours of frost or of dry night air. | advice.stet, pot.stet |
+| Every week that isn't plump gets a note. Any advice in it can be followed from where the controls stood as the week ended, and answers trouble that the week had. It's never more light or less water for a scorched plant, more shade for a stunted one, more water for a soggy or floppy one, or a wider window after frost or dry night air has shut its pores for twelve hours. | advice.stet, pot.stet |
 | A pour or a change of care touches only its own pot. A skip stops at the hour that was asked for, or at the season's end. Passing time never panics. | garden.stet |
 
-The proofs stop at the `Garden`, and say nothing of what the page does with it, or of starting over,
-which replaces it. They take the air and the can's nights from the same code that the garden uses. A
-week that an older version of the page saved doesn't know its controls, so it keeps the advice that
-it had, which they may not allow.
+Two things are proved of the page itself, under Stet's experimental model of pages. No button or key
+calls `start_season`, which replaces the plants, until the gardener has said yes (app.stet). And no
+index, sum or contract in game.stet can fail.
 
-These are **checked whenever a saved garden is read**. If one fails, the garden is refused, and a new
-season begins.
+Otherwise the proofs stop at the `Garden`, and say nothing of what the page does with it. They take
+the air, the can's nights and what an hour costs in water from the same code that the garden uses. A
+week that an older version of the page saved doesn't know its controls, so they may not allow its
+advice.
+
+These are **checked whenever a saved garden is read**. If one fails, the garden is refused. The page
+says so, and shows a new season with its clock stopped, which replaces the save once it's played.
 
 - Each plant and each remembered hour keeps the rules about carbon, and those hours lead, one by
   one, to the plant's store and its week's sugar. The latest has the plant's water.
@@ -64,8 +82,10 @@ These are **only tested**.
 - The balance. A careful gardener can flower all four in the three seasons that are tried, and no one
   routine for all four does so in the first season. Plenty of water makes the switching kinds fast
   and floppy.
-- That the advice for a scorched or stunted week names the right cause.
+- Which cure a scorched or stunted week gets, when several would answer its trouble.
+- That watering "4 times" ends any thirst.
 - Everything that's drawn or said, the controls, and that a saved garden opens as it was left.
+- That opening the page changes no save, and that one tab's controls don't undo another's.
 
 ## Choices that the brief left open
 
@@ -74,6 +94,8 @@ These are **only tested**.
 - No plant dies. A bad week only leaves its mark.
 - A week's advice goes by the controls at its end, and doesn't change when they do. Water and acid
   carry over, so if every cure is already in place, the note is "It was still recovering."
+  Watering by hand doesn't count as a way to give more than "4 times".
+- Only one season is kept, so the page asks before it starts another, even once this one is over.
 - A season opens on its second night, so that there's a rhythm to see. The first season's weather
   is always the same, and later ones shuffle its weeks.
 - The numbers are made up for play, apart from the six carbons in a sugar.
