@@ -10,7 +10,9 @@ flowers.
 - **Play, or skip ahead.** The clock waits at the end of each week, with a verdict on each plant and
   the weather to come.
 - **Read the rosette.** Every week grows five leaves, which stay plump, stunted, scorched, floppy,
-  soggy or parched for good. Press a week in the record to pick out its leaves.
+  soggy or parched for good. Press a week in the record to pick out its leaves, and to see
+  its five gauges and the controls that it ended with.
+- **Try a week** before living it, up to eight times a season.
 
 "How it works" explains the rest, and lists the keys. The garden is saved in your browser.
 
@@ -20,19 +22,33 @@ flowers.
 
 It's written in Stet, whose pages are experimental. It has only been tried in Chromium.
 
-## Questions for the owner
+## Trials
 
-- **Should advice be worked out by trying the week again?** It's a rule of thumb, which looks only at
-  the week's tallies and not at the weather to come. In about 27,000 scorched or stunted weeks of
-  random care, following it from the start of that week helped in 94%, did nothing in 5%, and made
-  the trouble worse in 0.7%. A Moonjar that was shut in through a dry wind, for one, can be told to
-  open the window.
-- **Should a week that an older version saved get advice at all?** It doesn't know its controls, so
-  it can be told "Give it more light" when it had no shade. The alternative is to say nothing.
-- **Should an edited save be caught?** One that stays self-consistent is believed, so someone can
-  turn a scorched week plump. Catching that means saving every change of care, and replaying them.
-- **Should saves outlast a browser's crash?** A browser that's killed can lose its last minute of
-  saves, which may be several weeks. Stet has a safer area, but saved gardens would have to be moved.
+- **"Try this week"** (key t) stops the clock, and shows how the week would end for all four plants
+  if the controls stayed as they stand. Between weeks it tries the coming one, and once the season
+  is over there's nothing to try. A trial changes no plant and no record, and passes no time.
+- **A season has eight,** which are saved with the garden and shared by every tab. A garden that was
+  saved before there were trials has eight too.
+- **The latest trial is kept until its week ends,** and its figures never change. Closing it and
+  reopening it cost nothing.
+- **A result goes out of date** when its plant's watering or shade changes, when the plant is watered
+  by hand, or when the window changes. Putting a control back before an hour has passed undoes that
+  change's mark. Any other result is exactly what that plant's week will bring, hour for hour.
+- **Trying again** while all four are current only reopens the trial. Otherwise it spends one, or
+  says that none is left.
+
+## Limits
+
+- **Advice is a rule of thumb,** which looks only at the week's tallies and not at the weather to
+  come. In about 27,000 scorched or stunted weeks of random care, following it from the start of that
+  week helped in 94%, did nothing in 5%, and made the trouble worse in 0.7%. A Moonjar that was shut
+  in through a dry wind, for one, can be told to open the window.
+- **A week that an older version saved keeps its advice.** It doesn't know its controls, so it can be
+  told "Give it more light" when it had no shade.
+- **An edited save that stays self-consistent is believed,** so someone can turn a scorched week
+  plump, or give themselves their trials back.
+- **Saves are in the browser's ordinary storage.** A browser that's killed can lose its last minute
+  of them, which may be several weeks.
 
 ## The rules that it keeps
 
