@@ -24,6 +24,13 @@ table is_due(watering: Watering, night: Int) -> Bool {
   _             | _                => false
 }
 
+// Counted from 1, as the clock shows them.
+pub fn Watering.nights(self) -> List<Int> {
+  claim every night in 1..=7 { result.has(night) == is_due(self, night - 1) }
+
+  [1, 2, 3, 4, 5, 6, 7].filter(night => is_due(self, night - 1))
+}
+
 pub const hours_remembered = 48
 
 pub data Care { watering: Watering = :weekly, shade: Shade = :bare }

@@ -21,6 +21,7 @@ pub view Care() {
       >
         view label(watering) { {watering.title} }
       </Choice>
+      <p class="can">{can_text(@care.watering)}</p>
       <p>
         <button class="small" on.click={game.pour()}>"Water now"</button>
         <span class="soil" class.sodden={game.selected_pot.plant.water.is_sodden()}>
@@ -53,6 +54,13 @@ pub view Care() {
       <p class="fresh">"Up to {game.garden.vent.carbon} carbon an hour."</p>
     </div>
   </fieldset>
+}
+
+fn can_text(watering: Watering) -> Text {
+  var nights = watering.nights().map(night => "{night}")
+  last = nights.pop() else return "The can doesn't come."
+  if nights.is_empty() { return "The can comes on night {last}." }
+  "The can comes on nights {nights.join(", ")} and {last}."
 }
 
 fn soil_text(pot: Water) -> Str {

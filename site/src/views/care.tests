@@ -20,6 +20,22 @@ test "watering and shade belong to one plant, and the window to all of them" {
   expect chosen(tab) == ["Once", "None", "Wide"]
 }
 
+test "the watering control says on which nights the chosen plant's can comes" {
+  tab = open_tab("/")
+  for (watering, words) in [
+    ("Never", "The can doesn't come."),
+    ("Once", "The can comes on night 1."),
+    ("Twice", "The can comes on nights 1 and 5."),
+    ("4 times", "The can comes on nights 1, 3, 5 and 7."),
+  ] {
+    tab.click(watering)
+    expect tab.texts(css(".care .can")) == [words]
+  }
+
+  tab.click(css(".label.tippler"))
+  expect tab.texts(css(".care .can")) == ["The can comes on night 1."]
+}
+
 test "watering by hand wets only the chosen pot" {
   tab = open_tab("/")
   tab.click("Finish week")
