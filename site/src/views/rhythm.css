@@ -11,12 +11,13 @@ input { position: absolute; inset: 0; width: 100%; height: 100%; margin: 0; opac
 .glare { --key: #a54a33; fill: var(--key) }
 .acid-bar { fill: var(--carbon); opacity: 0.85 }
 .reserve { fill: none; stroke: var(--water); stroke-width: 2.5; stroke-linejoin: round; filter: drop-shadow(0 0 1px #000) }
-.threshold { stroke: var(--water); stroke-dasharray: 2 4; opacity: 0.7 }
+.threshold { stroke: var(--key); stroke-width: 1.5 }
+.thirst { --key: #fff; --stroke: dotted; stroke-dasharray: 2 3 }
+.plenty { --key: #e3ef7c; --stroke: dashed; stroke-dasharray: 8 5 }
 .cursor { fill: #fff2; stroke: #fff }
 
 text { font-size: 11px }
 .tick { fill: var(--muted-foreground) }
-text.of-water { fill: #b9e3fd; stroke: #0e1430; stroke-width: 2.5; paint-order: stroke; font-size: 10px }
 .of-carbon { --key: var(--carbon) }
 .of-water { --key: var(--water) }
 .open { --key: var(--breath); fill: var(--key); shape-rendering: crispEdges }
@@ -25,7 +26,8 @@ text.of-water { fill: #b9e3fd; stroke: #0e1430; stroke-width: 2.5; paint-order: 
 .legend { display: flex; flex-wrap: wrap; gap: 0 0.9rem; margin: 0.2rem 0 0; padding: 0; list-style: none }
 li { margin: 0; font-size: 0.75rem; color: var(--muted-foreground) }
 li::before { content: ""; display: inline-block; width: 0.6em; height: 0.6em; margin-inline-end: 0.35em; border-radius: 2px; background: var(--key) }
+.line::before { width: 1.6em; height: 0; border-top: 2px var(--stroke) var(--key); border-radius: 0; background: none; vertical-align: middle }
 
 @media (width < 40rem) {
-  text, text.of-water { font-size: 13px }
+  text { font-size: 13px }
 }

@@ -31,10 +31,8 @@ pub view Rhythm(kind: Kind, recent: List<Reading>) {
           <HourColumn kind={kind} reading={reading} hour={game.garden.hour - 1 - hours_back}/>
         </g>
       }
-      <Threshold reserve={thirst} name="Thirsty below here"/>
-      if kind.plenty is some(plenty) {
-        <Threshold reserve={plenty} name="Day breathing above here"/>
-      }
+      <path class="threshold thirst" d={level_line(thirst)}/>
+      if kind.plenty is some(plenty) { <path class="threshold plenty" d={level_line(plenty)}/> }
       <polyline class="reserve" points={water_line(recent)}/>
       <rect
         class="cursor"
@@ -63,6 +61,8 @@ pub view Rhythm(kind: Kind, recent: List<Reading>) {
     <li class="open">"Pores open"</li>
     <li class="made">"Sugar made"</li>
     <li class="glare">"Burning"</li>
+    <li class="line thirst">"Thirsty below here"</li>
+    if kind.plenty is not none { <li class="line plenty">"Day breathing above here"</li> }
   </ul>
 }
 
@@ -87,11 +87,8 @@ view HourColumn(kind: Kind, reading: Reading, hour: Int) {
   }
 }
 
-view Threshold(reserve: Int, name: Str) {
-  live y = plot_height - height_of(reserve, full_reserve)
-
-  <path class="threshold" d="M0 {@y} H{plot_width}"/>
-  <text class="of-water" x="4" y={@y + 12}>{name}</text>
+fn level_line(reserve: Int) -> Text {
+  "M0 {plot_height - height_of(reserve, full_reserve)} H{plot_width}"
 }
 
 fn water_line(recent: [Reading]) -> Text {

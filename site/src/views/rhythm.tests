@@ -71,6 +71,17 @@ test "the chart's lines stand at a Turncoat's 20% and 75%" {
   expect tab.attribute(css(".threshold:nth-of-type(2)"), "d") == "M0 23 H480"
 }
 
+test "the lines are named below the chart, clear of its bars" {
+  tab = open_tab("/")
+  tab.click(css(".label.turncoat"))
+  tab.resize(each(390, 1400), 800)
+  expect tab.texts(css(".legend .line")) == ["Thirsty below here", "Day breathing above here"]
+  chart = tab.bounding_box(css(".rhythm svg"))
+  for name in ["thirst", "plenty"] {
+    expect tab.bounding_box(css(".legend .{name}")).y >= chart.y + chart.height
+  }
+}
+
 test "a press on the chart puts the cursor on the hour under the pointer" {
   tab = open_tab("/")
   tab.click("Finish week")
