@@ -148,6 +148,7 @@ test "a garden that was saved before weeks remembered their care still opens" {
   tab = open_tab("/")
   tab.click("Finish week")
   before = tab.screen()
+  controls = "As it ended — Watering: Once. Shade: None. Window: Ajar.\n"
   older = (tab.stored(:local, "windowsill") else panic("nothing was saved"))
     .replace(`,"controls":{"watering":"weekly","shade":"bare","vent":"ajar"}`, "")
     .replace(`,"controls":null`, "")
@@ -155,7 +156,9 @@ test "a garden that was saved before weeks remembered their care still opens" {
   expect not older.contains("controls") and not older.contains("by_hand")
   tab.store(:local, "windowsill", older)
   tab.reload()
-  expect tab.screen() == before
+
+  // All that's missing is the line about the controls, which aren't known.
+  expect tab.screen() == before.replace(controls, "") and before.contains(controls)
 }
 
 test "the garden goes on growing when the browser can't save it" {

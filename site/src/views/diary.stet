@@ -8,6 +8,7 @@ import ../rules/kinds { Kind }
 import ../rules/plant { Plant, weeks_to_flower }
 import ../rules/record { Week }
 import ./rosette { Rosette, Specimen }
+import ./tallies { Tallies }
 
 pub view Diary(plant: Plant) {
   live picked = game.picked_week
@@ -86,6 +87,10 @@ view Note(kind: Kind, number: Int, week: Week) {
     {narration.describe_week(week, kind)}
     if advice.remedy(week, kind) is some(remedy) { " "<em>{remedy.tip}</em> }
   </p>
+  <Tallies kind={kind} week={week}/>
+  if week.controls is some(controls) {
+    <p class="controls">"As it ended — {tallies.controls_text(controls)}"</p>
+  }
 }
 
 view Ledger(carbon: Carbon) {

@@ -53,3 +53,37 @@ test "the record says when flowering is out of reach" {
   tab.click("Finish week")
   expect text(tab, ".progress") == "1 plump week. It needed 9 to flower this season."
 }
+
+test "a week's note has its five gauges, and the controls that it ended with" {
+  tab = open_tab("/")
+  expect tab.count(css(".diary .tallies, .diary .controls")) == 0
+  tab.click(css(".label.tippler"))
+  tab.click("Finish week")
+  expect tab.texts(css(".diary .tallies dt"))
+    == ["Sugar", "Burning light", "Thirsty hours", "Sodden hours", "Carbon by day"]
+  first_week: List<Text> = [
+    "42 needs 28",
+    "84 scorched at 40",
+    "0 parched at 36",
+    "15 soggy at 100",
+    "0 of 252 floppy at a third",
+  ]
+  expect tab.texts(css(".diary .tallies dd")) == first_week
+  expect tab.texts(css(".diary .broken dt")) == ["Burning light"]
+
+  // The limit is 60% of the way along each bar.
+  for i, percent in [90, 100, 0, 9, 0] {
+    style = tab.attribute(css(".diary .tallies > :nth-child({i + 1})"), "style") else ""
+    expect style.contains("--filled: {percent}%")
+  }
+
+  tab.click("4 times")
+  tab.click("Finish week")
+  tab.click("Linen")
+  expect tab.texts(css(".diary .tallies b"))[3..] == ["80", "314 of 422"]
+  expect text(tab, ".controls") == "As it ended — Watering: 4 times. Shade: None. Window: Ajar."
+
+  tab.click(css(".week:nth-of-type(1)"))
+  expect tab.texts(css(".diary .tallies dd")) == first_week
+  expect text(tab, ".controls") == "As it ended — Watering: Once. Shade: None. Window: Ajar."
+}
