@@ -1,6 +1,7 @@
 // One plant, and what an hour does to it.
 import json { Json }
 import ./air { Air }
+import ./calendar { weeks_a_season }
 import ./carbon { Carbon, Harvest, carbon_per_sugar }
 import ./kinds { Kind }
 import ./pores { Pores }
@@ -92,6 +93,11 @@ pub fn Plant.is_flowering(self) -> Bool {
   claim result == (@past_weeks.count(week => week.growth(@kind()) == :plump) >= 9)
 
   @plump_weeks() >= weeks_to_flower
+}
+
+// Whether it's in flower, or would be if every week that's left were plump.
+pub fn Plant.can_flower(self) -> Bool {
+  @plump_weeks() + weeks_a_season - @past_weeks.size >= weeks_to_flower
 }
 
 pub spec fn Plant.watered(self) -> Plant {

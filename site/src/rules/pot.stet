@@ -121,16 +121,23 @@ pub fn Pot.pass_hour(edit self, hour: Hour, weather: Weather, vent: Vent) {
     @remembers_its_sugar(hour + 1)
   }
 
-  if calendar.since_dusk(hour) == 0 and is_due(@care.watering, calendar.day_of(hour)) {
-    @plant.pour()
+  @recent.push(tend(edit @plant, @care, hour, weather, vent))
+  if @recent.size > hours_remembered { _ = @recent.remove(0) }
+}
+
+// All that an hour on the sill does to a plant, whether it's lived or only tried.
+pub fn tend(edit plant: Plant, care: Care, hour: Hour, weather: Weather, vent: Vent) -> Reading {
+  if calendar.since_dusk(hour) == 0 and is_due(care.watering, calendar.day_of(hour)) {
+    plant.pour()
   }
 
-  @recent.push(@plant.live_hour(air.air_at(hour, weather, vent, @care.shade)))
-  if @recent.size > hours_remembered { _ = @recent.remove(0) }
-  if (hour + 1) % calendar.hours_a_day == 0 { @plant.end_day() }
+  reading = plant.live_hour(air.air_at(hour, weather, vent, care.shade))
+  if (hour + 1) % calendar.hours_a_day == 0 { plant.end_day() }
   if (hour + 1) % calendar.hours_a_week == 0 {
-    @plant.end_week(Controls { watering: @care.watering, shade: @care.shade, vent })
+    plant.end_week(Controls { watering: care.watering, shade: care.shade, vent })
   }
+
+  reading
 }
 
 // For claims, which can't call a method that edits.

@@ -59,10 +59,9 @@ pub view Diary(plant: Plant) {
 
 fn progress(plant: Plant) -> Text {
   plump = plant.plump_weeks()
-  weeks_left = calendar.weeks_a_season - plant.past_weeks.size
   outlook = if plant.is_flowering() {
     "It's in flower."
-  } else if plump + weeks_left < weeks_to_flower {
+  } else if not plant.can_flower() {
     "It needed {weeks_to_flower} to flower this season."
   } else {
     "{weeks_to_flower - plump} more, and it will flower."
