@@ -6,6 +6,11 @@ import ./calendar { Hour, hours_a_season, weeks_a_season }
 import ./kinds { Kind }
 import ./pot { Care, Pot }
 import ./record { Week }
+import ./trial { Trial }
+
+pub const trials_a_season = 8
+
+pub type TrialCount = Int where 0 <= it <= trials_a_season
 
 // A season's weather, a week at a time.
 pub type Forecast = List<Weather> where it.size == weeks_a_season
@@ -28,6 +33,12 @@ pub type Garden {
   pub readonly hour: Hour = 0,
   pub readonly vent: Vent = :ajar,
   pub readonly pots: List<Pot>,
+  pub readonly trials_used: TrialCount = 0,
+  // The latest trial, until its week ends.
+  pub readonly trial: Trial? = none,
+  // The plants that have left that trial for good, by being watered by hand or by living an hour
+  // under other controls.
+  pub readonly strayed: List<Kind> = [],
 }
   // There's one pot of each kind, and each has a record of every week that has ended.
   claim @pots.size == 4
@@ -42,6 +53,17 @@ pub type Garden {
   }
   // Nothing that's done to a garden rewrites its record or its forecast, or turns back its clock.
   claim every method { @grew_from(old self) }
+  // A trial has been paid for, and is of this week, with its weather and after its record.
+  claim if @trial is some(tried) {
+    @trials_used > 0
+      and tried.first_hour <= @hour
+      and tried.first_hour / 168 == @hour / 168
+      and @forecast.get(@hour / 168) == tried.weather
+      and every i, pot in @pots { tried.starts[i].plant.past_weeks == pot.plant.past_weeks }
+  }
+  // Only trying a week spends a trial or makes one. Otherwise it's kept as it is until its week
+  // ends.
+  claim every method except [try_week] { @keeps_trial_of(old self) }
 
 pub Garden is Json
 
@@ -49,6 +71,11 @@ spec fn Garden.grew_from(self, earlier: Garden) -> Bool {
   @forecast == earlier.forecast and @hour >= earlier.hour and every i, pot in earlier.pots {
     every number, week in pot.plant.past_weeks { @pots[i].plant.past_weeks.get(number) == week }
   }
+}
+
+spec fn Garden.keeps_trial_of(self, earlier: Garden) -> Bool {
+  @trials_used == earlier.trials_used
+    and (if @hour / 168 == earlier.hour / 168 { @trial == earlier.trial } else { @trial is none })
 }
 
 spec fn Garden.is_set_like(self, other: Garden) -> Bool {
@@ -75,6 +102,52 @@ pub fn Garden.weather(self) -> Weather { @forecast[@week()] }
 
 pub fn Garden.is_between_weeks(self) -> Bool { @hour > 0 and @hour % calendar.hours_a_week == 0 }
 
+pub fn Garden.trials_left(self) -> Int { trials_a_season - @trials_used }
+
+// Whether there's a trial, and this plant's controls stand as they did in it.
+fn Garden.is_set_as_tried(self, kind: Kind) -> Bool {
+  @trial is some(tried) and @vent == tried.vent and @pot(kind).care == tried.start(kind).care
+}
+
+// Whether there's a trial, and its result for this plant isn't out of date. Only an edited save can
+// fail the last test, which is that the trial leads to the plant as it is now.
+pub fn Garden.is_current(self, kind: Kind) -> Bool {
+  @trial is some(tried)
+    and @is_set_as_tried(kind)
+    and not @strayed.has(kind)
+    and tried.run(kind, @hour).0 == @pot(kind).plant
+}
+
+pub type Attempt = made | still_current | none_left | season_over
+
+pub fn Garden.try_week(edit self) -> Attempt {
+  spec was_current = every kind: Kind { (old self).is_current(kind) }
+  claim (result == :season_over) == (old @hour == 2016)
+  claim (result == :still_current) == was_current
+  claim (result == :made) == (old @hour < 2016 and not was_current and old @trials_used < 8)
+
+  // It changes no plant and no record, and passes no time.
+  claim @pots == old @pots and @hour == old @hour and @vent == old @vent
+
+  // A new trial starts from now, is current for all four, and costs just one.
+  claim if result == :made {
+    @trial is some(tried)
+      and tried.first_hour == @hour
+      and @trials_used == old @trials_used + 1
+      and every kind: Kind { @is_current(kind) }
+  } else {
+    self == old self
+  }
+
+  if @is_over() { return :season_over }
+  if Kind.all.all(kind => @is_current(kind)) { return :still_current }
+  if @trials_left() == 0 { return :none_left }
+  @trial = Trial(@hour, @weather(), @vent, @pots)
+  @trials_used += 1
+  @strayed = []
+  :made
+}
+
 pub fn Garden.set_vent(edit self, vent: Vent) {
   claim @vent == vent and @hour == old @hour and @pots == old @pots
 
@@ -98,6 +171,7 @@ pub fn Garden.pour(edit self, kind: Kind) {
   claim @pot(kind).care == was.care and @pot(kind).recent == was.recent
 
   @pots[Int(kind)].pour()
+  if @trial is not none and not @strayed.has(kind) { @strayed.push(kind) }
 }
 
 pub fn Garden.pass_hour(edit self) {
@@ -126,11 +200,18 @@ pub fn Garden.pass_hour(edit self) {
 
   if @is_over() { return }
   weather = @weather()
+  if @trial is not none {
+    @strayed = Kind.all.filter(kind => @strayed.has(kind) or not @is_set_as_tried(kind))
+  }
 
   // Each week's carbon is limited, so the total can't overflow.
   prove every pot in @pots { pot.plant.carbon.breathed <= 8 * @hour }
   for edit pot in @pots { pot.pass_hour(@hour, weather, @vent) }
   @hour += 1
+  if @hour % calendar.hours_a_week == 0 {
+    @trial = none
+    @strayed = []
+  }
 }
 
 // Goes on to the next hour that's a multiple of `period`, such as the end of the week.

@@ -216,7 +216,7 @@ test "a saved hour is refused if its water or its glare couldn't be drawn" {
 }
 
 type Period = Int where 1 <= it <= hours_a_season
-type Step = care(Kind, Care) | vent(Vent) | pour(Kind) | skip(Period)
+type Step = care(Kind, Care) | vent(Vent) | pour(Kind) | skip(Period) | try_week
 
 test "whatever a gardener does, the saved garden opens as it was" (seed: Int, steps: List<Step>) {
   var garden = Garden(shuffled_forecast(seed))
@@ -226,6 +226,7 @@ test "whatever a gardener does, the saved garden opens as it was" (seed: Int, st
       :vent(vent) => garden.set_vent(vent)
       :pour(kind) => garden.pour(kind)
       :skip(period) => garden.skip_to_next(period)
+      :try_week => _ = garden.try_week()
     }
 
     expect json.try_decode<Garden>(json.encode(garden)) == garden
@@ -239,4 +240,133 @@ test "a skip ends just as watching every hour would" (start: Period, period: Per
   skipped.skip_to_next(period)
   while watched.hour < skipped.hour { watched.pass_hour() }
   expect watched == skipped
+}
+
+fn out_of_date(garden: Garden) -> List<Kind> {
+  Kind.all.filter(kind => not garden.is_current(kind))
+}
+
+test "putting a control back undoes only its own mark, and only within the hour" {
+  var garden = garden_at(28)
+  expect garden.try_week() == :made
+  garden.set_care(:tippler, Care { shade: :gauze })
+  garden.pour(:thimble)
+  garden.set_vent(:wide)
+  expect out_of_date(garden).size == 4
+  garden.set_vent(:ajar)
+  expect out_of_date(garden) == [Kind.tippler, :thimble]
+
+  // Shade makes no difference to an hour of the night, but the mark stays all the same.
+  garden.pass_hour()
+  garden.set_care(:tippler, Care {})
+  expect out_of_date(garden) == [Kind.tippler, :thimble]
+}
+
+test "watering by hand marks a plant even when its pot is too full to take any" {
+  var garden = garden_at(28)
+  for _ in 0..2 { garden.pour(:moonjar) }
+  _ = garden.try_week()
+  garden.pour(:moonjar)
+  expect out_of_date(garden) == [Kind.moonjar]
+}
+
+test "the eight trials are for the season, and don't come back with a new week" {
+  var garden = garden_at(28), attempts = List<Attempt>()
+  for _ in 0..13 {
+    attempts.push(garden.try_week())
+    garden.skip_to_next(calendar.hours_a_week)
+  }
+
+  expect attempts
+    == List.filled(8, Attempt.made) + List.filled(4, Attempt.none_left) + [Attempt.season_over]
+}
+
+test "a garden that was saved before there were trials has eight" {
+  garden = garden_at(200)
+  older = json.encode(garden).replace(`,"trials_used":0,"strayed":[]`, "")
+  expect not older.contains("trial") and not older.contains("strayed")
+  expect json.try_decode<Garden>(older) == garden and garden.trials_left() == 8
+}
+
+test "a saved trial is refused unless it's paid for and of this week" {
+  var garden = garden_at(200)
+  _ = garden.try_week()
+  expect opens_with(garden, `"trials_used":1`, `"trials_used":8`)
+  (honest, forged) = each(
+    (`"trials_used":1`, `"trials_used":0`),
+    (`"trials_used":1`, `"trials_used":9`),
+    (`"first_hour":200`, `"first_hour":201`),
+    (`"first_hour":200`, `"first_hour":100`),
+    (`"weather":"mild"`, `"weather":"sunny"`),
+  )
+  expect not opens_with(garden, honest, forged)
+}
+
+test "a result is out of date if an edited save has hidden that its plant was watered" {
+  var garden = garden_at(28)
+  _ = garden.try_week()
+  garden.pour(:moonjar)
+  edited = json.decode<Garden>(json.encode(garden).replace(`"strayed":["moonjar"]`, `"strayed":[]`))
+  expect edited.strayed.is_empty() and out_of_date(edited) == [Kind.moonjar]
+}
+
+type Wait = Int where 1 <= it <= 60
+type Move = care(Kind, Care) | vent(Vent) | pour(Kind) | wait(Wait) | put_back | try_week
+
+// The model keeps a copy of the garden as it was tried, and a mark for each plant.
+test "trials are spent and go out of date as the rules say" (start: Period, moves: List<Move>) {
+  var garden = garden_at(start), tried: Garden? = none, is_marked = [false; 4], left = 8
+  for move in [Move.try_week] + moves {
+    match move {
+      :care(kind, care) => garden.set_care(kind, care)
+      :vent(vent) => garden.set_vent(vent)
+      :pour(kind) => {
+        garden.pour(kind)
+        is_marked[Int(kind)] = true
+      }
+      :put_back => if tried is some(was) {
+        garden.set_vent(was.vent)
+        for kind in Kind.all { garden.set_care(kind, was.pot(kind).care) }
+      }
+      :wait(hours) => for _ in 0..hours {
+        for kind in marked(garden, tried, is_marked) { is_marked[Int(kind)] = true }
+        garden.pass_hour()
+        if garden.hour % 168 == 0 { tried = none }
+      }
+      :try_week => {
+        if garden.hour < 2016 and left > 0 and not marked(garden, tried, is_marked).is_empty() {
+          tried = garden
+          is_marked = [false; 4]
+          left -= 1
+        }
+
+        _ = garden.try_week()
+      }
+    }
+
+    expect garden.trials_left() == left and garden.trial?.first_hour == tried?.hour
+    expect out_of_date(garden) == marked(garden, tried, is_marked)
+  }
+
+  // Whatever is current then comes true, hour for hour.
+  kept = copy garden.trial else return
+  current = Kind.all.filter(kind => garden.is_current(kind))
+  outcomes = Kind.all.map(kind => kept.outcome(kind))
+  for hour in garden.hour..kept.end() {
+    garden.pass_hour()
+    for kind in current {
+      expect garden.pot(kind).recent.last() == outcomes[Int(kind)].hours[hour - kept.first_hour]
+    }
+  }
+
+  for kind in current {
+    expect garden.pot(kind).plant.past_weeks.last() == outcomes[Int(kind)].week
+  }
+}
+
+fn marked(garden: Garden, tried: Garden?, is_marked: [Bool]) -> List<Kind> {
+  Kind.all.filter(kind => {
+    was = tried else return true
+    is_marked[Int(kind)] or garden.vent != was.vent or garden.pot(kind).care != was.pot(kind).care
+  })
 }
