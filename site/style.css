@@ -9,6 +9,7 @@
   --water: #6cc3f5;
   --breath: #9fdcb4;
   --alarm: #ffab80;
+  --trial: #c9b8ff;
   --radius: 10px;
   --font-heading: "Iowan Old Style", "Palatino Linotype", Palatino, Georgia, serif;
 }

@@ -15,6 +15,7 @@ import ./views/leaf_panel { LeafPanel }
 import ./views/report { Bulletin, Verdicts }
 import ./views/rosette { LeafPaints }
 import ./views/sill { Sill }
+import ./views/trial_card { TrialCard }
 
 // The plants are never replaced until the gardener has agreed to lose them.
 claim before game.start_season() { dialog.confirm returned true }
@@ -51,6 +52,7 @@ view Page() {
           <Labels/>
         </div>
         <Care/>
+        <TrialCard/>
       </section>
       <LeafPanel/>
       <Diary plant={game.selected_pot.plant}/>

@@ -4,12 +4,13 @@ import widgets/shortcuts { Command }
 import ./game
 import ./rules/kinds { Kind }
 
-pub type Action = play | twilight | finish_week | pour | select(Kind)
+pub type Action = play | twilight | finish_week | try_week | pour | select(Kind)
 
 pub const commands: List<Command<Action>> = [
   Command { id: :play, label: "Play or pause", keys: "p" },
   Command { id: :twilight, label: "Skip to dawn or dusk", keys: "d" },
   Command { id: :finish_week, label: "Finish the week", keys: "f" },
+  Command { id: :try_week, label: "Try this week", keys: "t" },
   Command { id: :pour, label: "Water now", keys: "w" },
   Command { id: :select(:moonjar), label: "Moonjar", keys: "1" },
   Command { id: :select(:turncoat), label: "Turncoat", keys: "2" },
@@ -27,6 +28,7 @@ pub fn press(event: KeyEvent) {
     :play => game.toggle_playing()
     :twilight => game.skip_to_twilight()
     :finish_week => game.finish_week()
+    :try_week => game.try_week()
     :pour => game.pour()
     :select(kind) => game.select(kind)
   }

@@ -37,7 +37,15 @@ pub var hours_back = 0
 // The week whose leaves are picked out in the record.
 pub var picked_week: Int? = none
 
+// The trial belongs to the garden, but each tab opens and closes it for itself.
+var shows_trial = false
+pub var was_trial_refused = false
+
+// Which of the trial's hours the cutaway is showing. Until one is picked, it's the fullest.
+pub var trial_place: Int? = none
+
 pub live selected_pot = @garden.pot(@selected)
+pub live open_trial = if @shows_trial { @garden.trial } else { none }
 
 fn new_season(take forecast: Forecast) -> Garden {
   var season = Garden(forecast)
@@ -67,6 +75,8 @@ fn stand_by() {
   @is_playing = false
   @hours_back = 0
   @picked_week = none
+  @trial_place = none
+  if @garden.trial is none { close_trial() }
 }
 
 task keep_time {
@@ -86,6 +96,7 @@ fn skip_to_next(period: Int) {
   @hours_back = 0
   @saved.change(it => it.skip_to_next(period))
   if @garden.is_between_weeks() { @is_playing = false }
+  if @garden.trial is none { close_trial() }
 }
 
 pub fn skip_to_twilight() { skip_to_next(calendar.hours_a_night) }
@@ -103,12 +114,15 @@ pub fn look_back(hours: Int) {
   @hours_back = hours.clamp(0, max(@selected_pot.recent.size - 1, 0))
 }
 
+pub fn look_ahead(place: Int) { @trial_place = place }
+
 pub fn set_pace(chosen: Pace) { @pace = chosen }
 pub fn set_vent(vent: Vent) { @saved.change(it => it.set_vent(vent)) }
 
 pub fn select(kind: Kind) {
   @selected = kind
   @picked_week = none
+  @trial_place = none
 }
 
 pub fn toggle_week(week: Int) {
@@ -129,4 +143,35 @@ pub fn set_watering(watering: Watering) {
 pub fn pour() {
   kind = @selected
   @saved.change(it => if not it.is_over() { it.pour(kind) })
+}
+
+pub fn try_week() {
+  attempt = @saved.change(it => it.try_week())
+  if attempt == :season_over { return }
+  show_trial()
+  @was_trial_refused = attempt == :none_left
+}
+
+pub fn toggle_trial() {
+  if @shows_trial { close_trial() } else { show_trial() }
+}
+
+fn show_trial() {
+  pause()
+  @shows_trial = @garden.trial is not none
+  @trial_place = none
+  @hours_back = 0
+  scroll_to_trial()
+}
+
+action scroll_to_trial() {
+  restart if running
+
+  await next_draw()
+  Window.scroll_into_view("trial")
+}
+
+fn close_trial() {
+  @shows_trial = false
+  @was_trial_refused = false
 }

@@ -63,6 +63,23 @@ test "a tab that's behind does to the garden just what one that's up to date wou
   expect behind.stored(:local, "windowsill") == current.stored(:local, "windowsill")
 }
 
+test "a tab that's behind neither pays twice for a trial nor misses a change to it" {
+  (first, second, stale) = each(
+    ("Try this week", "Try this week", 0),
+    ("Try this week", "Linen", 1),
+    ("Try this week", "Water now", 1),
+    ("Try this week", "Wide", 4),
+    ("Linen", "Try this week", 0),
+    ("Finish week", "Try this week", 0),
+  )
+  tab = open_tab("/")
+  tab.click("Finish week")
+  click_unaware(tab, first, second)
+  tab.reload()
+  tab.click("Reopen trial")
+  expect tab.is_visible("7 trials left") and tab.count(css(".stale")) == stale
+}
+
 test "a tab that's looking back copes with a new season from another" {
   first = open_tab("/")
   first.click("Finish week")

@@ -21,6 +21,11 @@ pub fn is_night(hour: Hour) -> Bool { since_dusk(hour) < hours_a_night }
 // The time on a 24-hour clock, such as "06:00".
 pub fn clock_text(hour: Hour) -> Text { "{((hour + dusk) % hours_a_day).zero_pad(2)}:00" }
 
+// Such as "night 2", which comes before "day 2".
+pub fn day_text(hour: Hour) -> Text {
+  "{if is_night(hour) { "night" } else { "day" }} {day_of(hour) + 1}"
+}
+
 claim hours_a_week == 7 * hours_a_day and hours_a_season == weeks_a_season * hours_a_week
 
 expect clock_text(0) == "18:00" and clock_text(6) == "00:00" and clock_text(12) == "06:00"

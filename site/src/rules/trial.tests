@@ -1,5 +1,4 @@
 import ./garden { Garden, first_forecast }
-import ./record { Growth }
 
 fn garden_at(hour: Int) -> Garden {
   var garden = Garden(first_forecast)

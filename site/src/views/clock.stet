@@ -8,7 +8,7 @@ pub view Clock() {
   live hour = game.garden.hour
   live is_night = calendar.is_night(@hour)
   live is_over = game.garden.is_over()
-  live day = "{if @is_night { "night" } else { "day" }} {calendar.day_of(@hour) + 1}"
+  live day = calendar.day_text(@hour)
 
   <div class="clock">
     <p class="time">

@@ -24,6 +24,19 @@ figcaption { min-height: 2.8em; margin-top: 0.5rem; font-size: 0.92rem; line-hei
 dt { font-size: 0.75rem; color: var(--color) }
 dd { margin: 0; font-size: 1rem; font-variant-numeric: tabular-nums; white-space: nowrap }
 
+/* A trial is framed, so that it can't be taken for the real plant. */
+.in-trial { display: grid; gap: 0.6rem; margin: 0 -0.35rem; padding: 0.5rem 0.6rem; border: 2px dashed var(--trial); border-radius: 8px }
+.in-trial header { display: flex; align-items: center; justify-content: space-between; gap: 0.5rem; margin: 0 }
+.in-trial button { flex: none }
+.banner { margin: 0; font-size: 0.85rem; line-height: 1.3 }
+.banner strong { color: var(--trial) }
+.banner em { font-style: normal; font-weight: 600; color: var(--alarm) }
+
+/* The results make the window's column tall, and the leaf stays in sight beside them. */
+@media (width >= 62rem) {
+  .leaf-panel:has(.in-trial) { position: sticky; top: 0.5rem; align-self: start }
+}
+
 @media (width < 75rem) {
   .leaf-panel { gap: 1rem; align-content: start }
 }

@@ -1,12 +1,13 @@
 // A close look at the chosen plant.
 import widgets/tabs
-import ./rhythm { Rhythm }
+import ./rhythm { Rhythm, TrialRhythm }
 import ../game
 import ../narration
 import ../rules/calendar
 import ../rules/kinds { Kind }
 import ../rules/plant { Reading }
 import ../rules/pores { full_reserve }
+import ../rules/trial { Trial }
 import ./cutaway { Cutaway }
 
 table character(kind: Kind) -> Str {
@@ -17,32 +18,70 @@ table character(kind: Kind) -> Str {
 }
 
 pub view LeafPanel() {
-  live recent = game.selected_pot.recent
-
   <tabs.Panel id="plants" class="leaf-panel card">
     <hgroup>
       <h2>{game.selected.title}</h2>
       <p>{character(game.selected)}</p>
     </hgroup>
-    if @recent.get(@recent.size - 1 - game.hours_back) is some(reading) {
-      <Figure kind={game.selected} reading={reading} hour={game.garden.hour - 1 - game.hours_back}/>
-      <Gauges kind={game.selected} reading={reading}/>
+    if game.open_trial is some(tried) {
+      <TriedHours kind={game.selected} tried={tried}/>
+    } else {
+      <LivedHours kind={game.selected} recent={game.selected_pot.recent}/>
     }
-    <div>
-      <p class="chart-title"><strong>"The last two days"</strong>"Drag across to look back."</p>
-      <Rhythm kind={game.selected} recent={@recent}/>
-    </div>
   </tabs.Panel>
 }
 
-view Figure(kind: Kind, reading: Reading, hour: Int) {
+view LivedHours(kind: Kind, recent: List<Reading>) {
+  if recent.get(recent.size - 1 - game.hours_back) is some(reading) {
+    <Figure kind={kind} reading={reading} hour={game.garden.hour - 1 - game.hours_back}>
+      if game.hours_back > 0 {
+        <button class="small" on.click={game.look_back(0)}>"Back to now"</button>
+      }
+    </Figure>
+    <Gauges kind={kind} reading={reading}/>
+  }
+  <div>
+    <p class="chart-title"><strong>"The last two days"</strong>"Drag across to look back."</p>
+    <Rhythm kind={kind} recent={recent}/>
+  </div>
+}
+
+view TriedHours(kind: Kind, tried: Trial) {
+  live outcome = tried.outcome(kind)
+  live place = game.trial_place else @outcome.fullest()
+  live reading = @outcome.hours[@place]
+  live hour = tried.first_hour + @place
+
+  <section class="in-trial" aria-label="{kind.title} in the trial">
+    <header>
+      <p class="banner">
+        <strong>"Trial, {calendar.day_text(@hour)}. "</strong>
+        if game.garden.is_current(kind) {
+          "This isn't the real plant."
+        } else {
+          <em>"Out of date"</em>
+        }
+      </p>
+      <button class="small" on.click={game.toggle_trial()}>"Back to now"</button>
+    </header>
+    <Figure kind={kind} reading={@reading} hour={@hour}></Figure>
+    <Gauges kind={kind} reading={@reading}/>
+    <div>
+      <p class="chart-title">
+        <strong>"{@outcome.hours.size.with_noun("hour", "hours")} tried"</strong>
+        "Move across to see each."
+      </p>
+      <TrialRhythm kind={kind} hours={@outcome.hours} first_hour={tried.first_hour} place={@place}/>
+    </div>
+  </section>
+}
+
+view Figure(kind: Kind, reading: Reading, hour: Int, children: view()) {
   live span = "{calendar.clock_text(hour)} to {calendar.clock_text(hour + 1)}"
 
   <figure>
     <span class="air">"{@span} · {narration.describe_air(reading.air)}"</span>
-    if game.hours_back > 0 {
-      <button class="small" on.click={game.look_back(0)}>"Back to now"</button>
-    }
+    children()
     <Cutaway key={kind} kind={kind} reading={reading}/>
     <figcaption>{narration.describe_hour(reading)}</figcaption>
   </figure>

@@ -2,6 +2,12 @@
 svg { display: block; width: 100% }
 
 input { position: absolute; inset: 0; width: 100%; height: 100%; margin: 0; opacity: 0; cursor: ew-resize; touch-action: pan-y }
+
+/* A thumb that's one hour wide lands on the hour under the pointer, however narrow the hours are. */
+input { appearance: none; padding: 0; border: 0 }
+input::-webkit-slider-thumb { appearance: none; width: calc(100% / var(--columns)); border: 0 }
+input::-moz-range-thumb { width: calc(100% / var(--columns)); border: 0 }
+
 .rhythm:has(:focus-visible) { border-radius: 4px; outline: 2px solid var(--ring); outline-offset: 3px }
 
 .night, .day { shape-rendering: crispEdges }

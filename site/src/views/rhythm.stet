@@ -1,4 +1,5 @@
-// A chart of a plant's last two days, which can be dragged across to look back at any hour.
+// Charts of a plant's hours, which can be dragged across to look at any of them: its last two days,
+// and the rest of the week in a trial.
 import ../game
 import ../rules/calendar
 import ../rules/kinds { Kind }
@@ -6,45 +7,27 @@ import ../rules/plant { Reading }
 import ../rules/pores { full_reserve, thirst }
 import ../rules/pot { hours_remembered }
 
-const hour_width = 10
-const plot_width = hour_width * hours_remembered
+const plot_width = 480
 
 // The plot runs from 0 at the top, for a full store or a full reserve, down to this.
 const plot_height = 90
 
-// The latest hour is always at the right-hand edge.
-fn left_of(hours_back: Int) -> Int { plot_width - hour_width * (hours_back + 1) }
+// The plot has so many columns of an hour each, and the last is for the hour before `end`.
+data Axis { columns: Int, end: Int }
+
+fn Axis.hour_width(self) -> F64 { F64(plot_width) / F64(@columns) }
+fn Axis.left_of(self, hour: Int) -> F64 { @hour_width() * F64(@columns - (@end - hour)) }
 
 fn height_of(amount: Int, full: Int) -> Int { plot_height * amount / full }
 
 pub view Rhythm(kind: Kind, recent: List<Reading>) {
-  <div class="rhythm">
-    <svg
-      viewBox="0 0 {plot_width} 134"
-      role="img"
-      aria-label="The last two days of {kind.title}'s store, water and pores"
-    >
-      <rect class="plot" width={plot_width} height={plot_height}/>
-      for i, reading in recent key i {
-        hours_back = recent.size - 1 - i
-        <g transform="translate({left_of(hours_back)} 0)">
-          <HourColumn kind={kind} reading={reading} hour={game.garden.hour - 1 - hours_back}/>
-        </g>
-      }
-      <path class="threshold thirst" d={level_line(thirst)}/>
-      if kind.plenty is some(plenty) { <path class="threshold plenty" d={level_line(plenty)}/> }
-      <polyline class="reserve" points={water_line(recent)}/>
-      <rect
-        class="cursor"
-        x={left_of(game.hours_back)}
-        y="0.5"
-        width={hour_width}
-        height="117"
-        rx="2"
-      />
-    </svg>
-
-    // This lies unseen over the plot, so that the mouse, a finger and the keys all work as usual.
+  <Chart
+    title="The last two days"
+    kind={kind}
+    hours={recent}
+    axis={Axis { columns: hours_remembered, end: game.garden.hour }}
+    shown={game.garden.hour - 1 - game.hours_back}
+  >
     <input
       type="range"
       aria-label="Look back"
@@ -54,6 +37,69 @@ pub view Rhythm(kind: Kind, recent: List<Reading>) {
       value={-game.hours_back}
       on.input={game.look_back(-value)}
     />
+  </Chart>
+}
+
+// `place` is which of the hours is being shown.
+pub view TrialRhythm(kind: Kind, hours: List<Reading>, first_hour: Int, place: Int) {
+  live shown = first_hour + place
+
+  fn follow(pointer: PointerEvent) {
+    column = (F64(hours.size) * pointer.x / pointer.width).floor()
+    game.look_ahead(column.to_int_clamped(0, hours.size - 1))
+  }
+
+  <Chart
+    title="A trial"
+    kind={kind}
+    hours={hours}
+    axis={Axis { columns: hours.size, end: first_hour + hours.size }}
+    shown={@shown}
+  >
+    <input
+      type="range"
+      aria-label="Hour of the trial"
+      aria-valuetext="{calendar.clock_text(@shown)} on {calendar.day_text(@shown)}"
+      min="0"
+      max={hours.size - 1}
+      value={place}
+      on.input={game.look_ahead(value)}
+      on.pointermove={if not event.touch { follow(event) }}
+    />
+  </Chart>
+}
+
+view Chart(title: Str, kind: Kind, hours: List<Reading>, axis: Axis, shown: Int, children: view()) {
+  <div class="rhythm" style.--columns={axis.columns}>
+    <svg
+      viewBox="0 0 {plot_width} 134"
+      role="img"
+      aria-label="{title} of {kind.title}'s store, water and pores"
+    >
+      <rect class="plot" width={plot_width} height={plot_height}/>
+      for i, reading in hours key i {
+        hour = axis.end - hours.size + i
+        <g transform="translate({axis.left_of(hour)} 0)">
+          <HourColumn kind={kind} reading={reading} width={axis.hour_width()}/>
+          if tick(axis, hour) is some(name) { <text class="tick" y="132">{name}</text> }
+        </g>
+      }
+      <path class="threshold thirst" d={level_line(thirst)}/>
+      if kind.plenty is some(plenty) { <path class="threshold plenty" d={level_line(plenty)}/> }
+      <polyline class="reserve" points={water_line(axis, hours)}/>
+      <rect
+        class="cursor"
+        x={axis.left_of(shown)}
+        y="0.5"
+        width={axis.hour_width()}
+        height="117"
+        rx="2"
+      />
+    </svg>
+
+    // A slider lies unseen over the plot, so that the mouse, a finger and the keys all work as
+    // usual.
+    children()
   </div>
   <ul class="legend">
     <li class="of-carbon">"Acid store"</li>
@@ -66,36 +112,49 @@ pub view Rhythm(kind: Kind, recent: List<Reading>) {
   </ul>
 }
 
-view HourColumn(kind: Kind, reading: Reading, hour: Int) {
+view HourColumn(kind: Kind, reading: Reading, width: F64) {
   live height = height_of(reading.acid, kind.capacity)
 
   <rect
     class={if reading.air.light == 0 { "night" } else { "day" }}
     class.glare={reading.glare > 0}
-    width={hour_width}
+    width={width}
     height={plot_height}
   />
-  <rect class="acid-bar" x="1" y={plot_height - @height} width={hour_width - 2} height={@height}/>
-  if reading.pores.is_open { <rect class="open" y="95" width={hour_width} height="6"/> }
-  for i in 0..reading.harvest.sugar { <circle class="made" cx="5" cy={107 + 6 * i} r="2.6"/> }
-
-  // A label too near the right-hand edge would be cut off.
-  if hour % calendar.hours_a_night == 0 and hour + 3 < game.garden.hour {
-    <text class="tick" y="132">
-      if calendar.is_night(hour) { "Dusk" } else { "Dawn" }
-    </text>
+  <rect
+    class="acid-bar"
+    x={0.1 * width}
+    y={plot_height - @height}
+    width={0.8 * width}
+    height={@height}
+  />
+  if reading.pores.is_open { <rect class="open" y="95" width={width} height="6"/> }
+  for i in 0..reading.harvest.sugar {
+    <circle class="made" cx={width / 2.0} cy={107 + 6 * i} r={min(width / 2.0, 2.6)}/>
   }
+}
+
+// Over two days, there's only room to name the nights. A label too near the right-hand edge would
+// be cut off.
+fn tick(axis: Axis, hour: Int) -> Text? {
+  if hour % calendar.hours_a_night != 0 or axis.left_of(hour) > F64(plot_width - 40) { return none }
+  is_dusk = calendar.is_night(hour)
+  if axis.columns <= hours_remembered {
+    return if is_dusk { "Dusk" } else { "Dawn" }
+  }
+
+  if is_dusk { "Night {calendar.day_of(hour) + 1}" } else { none }
 }
 
 fn level_line(reserve: Int) -> Text {
   "M0 {plot_height - height_of(reserve, full_reserve)} H{plot_width}"
 }
 
-fn water_line(recent: [Reading]) -> Text {
+fn water_line(axis: Axis, hours: [Reading]) -> Text {
   List
-    .filled_by(recent.size, i => {
-      x = left_of(recent.size - 1 - i) + hour_width / 2
-      y = F64(plot_height * (full_reserve - recent[i].reserve)) / F64(full_reserve)
+    .filled_by(hours.size, i => {
+      x = axis.left_of(axis.end - hours.size + i) + axis.hour_width() / 2.0
+      y = F64(plot_height * (full_reserve - hours[i].reserve)) / F64(full_reserve)
       "{x},{y.to_fixed(1)}"
     })
     .join(" ")

@@ -1,5 +1,5 @@
 import json
-import test_tabs { BrowserTab, css, open_tab, wait }
+import test_tabs { BrowserTab, css, open_blank_tab, open_tab, wait }
 
 import ../rules/garden { Garden, first_forecast }
 
@@ -92,4 +92,96 @@ test "a press on the chart puts the cursor on the hour under the pointer" {
   tab.pointer_up()
   expect tab.attribute(css(".cursor"), "x") == "240"
   expect tab.texts(css(".air"))[0].starts_with("18:00 to 19:00")
+}
+
+fn gauges(tab: BrowserTab) -> List<Text> { tab.texts(css(".gauges dd")) }
+fn tried_hour(tab: BrowserTab) -> Text { tab.texts(css(".banner, .air")).join(" ") }
+
+test "a trial's chart has every hour that was tried, and opens where the store is fullest" {
+  tab = open_tab("/")
+  tab.click("Try this week")
+  expect tab.count(css(".acid-bar")) == 140 and tab.is_visible("140 hours tried")
+  expect tab.texts(css(".tick")) == ["Night 3", "Night 4", "Night 5", "Night 6", "Night 7"]
+  expect tried_hour(tab)
+    == "Trial, night 2. This isn't the real plant. 05:00 to 06:00 · 16°C, damp air"
+  expect gauges(tab)[0] == "60 of 72" and tab.count(css(".acid .filled")) == 60
+
+  tab.type("Hour of the trial", "139")
+  expect tried_hour(tab).starts_with("Trial, day 7. This isn't the real plant. 17:00 to 18:00")
+  expect gauges(tab)[0] == "0 of 72" and gauges(tab)[2] == "70, needs 49"
+  expect tab.texts(css(".time strong")) == ["22:00"]
+  expect tab.texts(css(".ledger"))[0].ends_with(" 20 in the store")
+
+  tab.click(css(".label.thimble"))
+  expect gauges(tab)[0] == "24 of 24"
+  tab.click("Linen")
+  expect tried_hour(tab).starts_with("Trial, night 2. Out of date 22:00 to 23:00")
+  tab.click("Back to now")
+  expect gauges(tab)[0] == "20 of 24" and tab.count(css(".acid-bar")) == 28
+  expect tab.count(css(".banner, .result")) == 0
+}
+
+test "a trial between weeks charts the whole of the coming one" {
+  tab = open_tab("/")
+  for _ in 0..5 { tab.click("Finish week") }
+  tab.click("Wide")
+  tab.click("Try this week")
+  tab.type("Hour of the trial", "20")
+  tab.click("Ajar")
+  tab.click("Try this week")
+  expect tab.count(css(".acid-bar")) == 168 and gauges(tab)[0] == "60 of 72"
+}
+
+test "an hour of a trial is drawn just as it is when it comes" {
+  tab = open_tab("/")
+  tab.click(css(".label.tippler"))
+  tab.click("4 times")
+  tab.click("Try this week")
+  back = each(0, 7, 47)
+  tab.type("Hour of the trial", "{139 - back}")
+  tried = tab.texts(css(".air, figcaption, .gauges dd"))
+  tab.click("Finish week")
+  tab.type("Look back", "{-back}")
+  expect tab.texts(css(".air, figcaption, .gauges dd")) == tried
+}
+
+test "a tab that's at the end of a trial copes with a shorter one from another" {
+  first = open_tab("/")
+  first.click("Try this week")
+  first.type("Hour of the trial", "139")
+  second = open_tab("/")
+  second.click("Play")
+  wait(800ms * 139 + 1ms)
+  second.click("Gauze")
+  second.click("Try this week")
+  expect first.is_visible("1 hour tried") and tried_hour(first).contains("17:00 to 18:00")
+}
+
+test "the mouse, a finger and the keys each move to the hour that they point at" {
+  tab = open_blank_tab()
+  tab.add_touch_screen()
+  tab.visit("/")
+  tab.resize(each(390, 1400), 900)
+  tab.click("Finish week")
+  tab.click("Try this week")
+  slider = "Hour of the trial"
+  hour_width = tab.bounding_box(css(".rhythm svg")).width / 168.0
+  tab.point_at(slider, 3.5 * hour_width, 30.0)
+  expect tried_hour(tab).contains("night 1") and tried_hour(tab).contains("21:00 to 22:00")
+  tab.pointer_down()
+  tab.point_at(slider, 160.5 * hour_width, 30.0)
+  tab.pointer_up()
+  expect tab.value(slider) == "160"
+  tab.press("right")
+  expect tried_hour(tab).contains("day 7") and tried_hour(tab).contains("11:00 to 12:00")
+
+  tab.finger_down(slider, 100.5 * hour_width, 30.0)
+  tab.finger_move(slider, 60.5 * hour_width, 30.0)
+  tab.finger_move(slider, 10.5 * hour_width, 30.0)
+  tab.finger_up()
+  expect tab.value(slider) == "10"
+
+  // The shortcuts still work from the chart.
+  tab.press("4")
+  expect tab.is_visible("Shade Thimble")
 }

@@ -1,0 +1,187 @@
+import test_tabs { BrowserTab, css, open_tab, wait }
+
+with test_tabs
+
+fn text(tab: BrowserTab, selector: Str) -> Text { tab.texts(css(selector)).join(" ") }
+fn verdicts(tab: BrowserTab) -> List<Text> { tab.texts(css(".result > button strong")) }
+
+// Sugar, burning light, thirsty hours, sodden hours and carbon by day.
+fn figures(tab: BrowserTab, plant: Str) -> List<Text> { tab.texts(css(".result.{plant} dd b")) }
+
+fn out_of_date(tab: BrowserTab) -> List<Text> {
+  names: List<Text> = ["moonjar", "turncoat", "tippler", "thimble"]
+  names.filter(name => text(tab, ".result.{name} .mark") == "Out of date")
+}
+
+fn paused_after(weeks: Int) -> BrowserTab {
+  tab = open_tab("/")
+  tab.click("Pause")
+  for _ in 0..weeks { tab.click("Finish week") }
+  tab
+}
+
+test "a trial stops the clock, and shows the week that the record then gets" {
+  tab = open_tab("/")
+  expect text(tab, ".trials-left") == "8 trials left" and not tab.is_visible("Reopen trial")
+  real = text(tab, ".time, .labels, .diary")
+  tab.click("Try this week")
+  wait(1m)
+  expect text(tab, ".trial hgroup > *") == "How week 1 would end Tried from 22:00 on night 2."
+  expect verdicts(tab) == ["Plump", "Plump", "Scorched", "Scorched"]
+  expect tab.texts(css(".tippler .tip, .thimble .tip"))
+    == ["Give it more shade.", "Give it more shade."]
+  expect tab.count(css(".result .tip")) == 2 and text(tab, ".trials-left") == "7 trials left"
+  expect text(tab, ".time strong") == "22:00" and text(tab, ".time, .labels, .diary") == real
+
+  wanted: List<(Text, List<Text>)> = [
+    ("moonjar", ["70", "0", "0", "15", "0 of 420"]),
+    ("turncoat", ["56", "35", "0", "15", "0 of 336"]),
+    ("tippler", ["42", "84", "0", "15", "0 of 252"]),
+    ("thimble", ["28", "161", "0", "15", "0 of 168"]),
+  ]
+  for (plant, tallies) in wanted { expect figures(tab, plant) == tallies }
+  tab.click("Finish week")
+  expect tab.count(css(".result")) == 0 and not tab.is_visible("Reopen trial")
+  for (plant, tallies) in wanted {
+    tab.click(css(".label.{plant}"))
+    expect tab.texts(css(".diary dd b")) == tallies
+  }
+}
+
+test "a change marks only its own plant, and putting it back undoes that" {
+  tab = paused_after(0)
+  tab.press("t")
+  tab.click("Tippler: Scorched")
+  tab.click("Gauze")
+  expect out_of_date(tab) == ["tippler"] and verdicts(tab)[2] == "Scorched"
+  expect text(tab, ".tippler .tried") == "Watering: Once. Shade: None. Window: Ajar."
+  tab.click("None")
+  expect out_of_date(tab).is_empty()
+  tab.click("Try this week")
+  expect text(tab, ".trials-left") == "7 trials left"
+
+  tab.click("Gauze")
+  tab.click(css(".label.thimble"))
+  tab.click("Linen")
+  tab.click("Try this week")
+  expect verdicts(tab) == ["Plump", "Plump", "Plump", "Plump"] and out_of_date(tab).is_empty()
+  expect figures(tab, "tippler")[1] == "18" and figures(tab, "thimble")[1] == "23"
+  expect text(tab, ".thimble .tried") == "Watering: Once. Shade: Linen. Window: Ajar."
+  expect text(tab, ".trials-left") == "6 trials left"
+}
+
+test "a trial outlasts time and a reload, but not an hour under another shade" {
+  tab = paused_after(0)
+  tab.click("Try this week")
+  results = text(tab, ".result")
+  tab.click("To dawn")
+  tab.reload()
+  tab.click("Reopen trial")
+  expect text(tab, ".result") == results and out_of_date(tab).is_empty()
+  expect text(open_tab("/"), ".trials-left") == "7 trials left"
+
+  tab.click("Gauze")
+  tab.click("To dusk")
+  tab.click("None")
+  tab.click("Close trial")
+  expect tab.count(css(".result")) == 0
+  tab.click("Reopen trial")
+  expect out_of_date(tab) == ["moonjar"] and text(tab, ".trials-left") == "7 trials left"
+}
+
+test "a trial counts the can's visits that are still to come" {
+  tab = paused_after(1)
+  tab.click(css(".label.tippler"))
+  tab.click("4 times")
+  tab.click("Try this week")
+  expect verdicts(tab)[2] == "Floppy" and figures(tab, "tippler")[3..] == ["80", "314 of 422"]
+  expect tab.is_visible("The can comes on nights 1, 3, 5 and 7.")
+}
+
+test "changing the window marks all four" {
+  tab = paused_after(5)
+  tab.click("Wide")
+  tab.click("Try this week")
+  expect verdicts(tab) == List.filled(4, Text("Scorched"))
+  expect tab.texts(css(".result .sugar b")) == List.filled(4, Text("0"))
+  expect tab.texts(css(".result .tip")) == List.filled(4, Text("Keep the frost out."))
+  tab.click("Ajar")
+  expect out_of_date(tab).size == 4
+  tab.click("Try this week")
+  expect verdicts(tab)[0] == "Plump" and figures(tab, "moonjar")[0] == "70"
+}
+
+test "watering by hand marks one plant, and the next trial counts it" {
+  tab = paused_after(7)
+  tab.click("Try this week")
+  expect verdicts(tab)[0] == "Scorched" and figures(tab, "moonjar")[2] == "17"
+  expect text(tab, ".moonjar .tip") == "Water it more."
+  tab.click("Water now")
+  expect out_of_date(tab) == ["moonjar"]
+  tab.click("Try this week")
+  expect verdicts(tab)[0] == "Scorched" and figures(tab, "moonjar")[1..4] == ["154", "0", "26"]
+  expect text(tab, ".moonjar .tip") == "Give it more shade."
+}
+
+test "a trial says when a week would end a plant's chance, or bring it into flower" {
+  tab = paused_after(8)
+  tab.click("Try this week")
+  expect verdicts(tab)[1] == "Scorched"
+  expect text(tab, ".turncoat .prospect") == "This week would end its chance of flowering."
+  expect tab.count(css(".moonjar .prospect, .tippler .prospect")) == 0
+
+  for _ in 0..3 { tab.click("Finish week") }
+  tab.click("Twice")
+  tab.click("Gauze")
+  tab.click("Try this week")
+  expect verdicts(tab)[0] == "Plump" and tab.count(css(".flowers")) == 0
+  expect text(tab, ".moonjar .prospect") == "This week would bring it into flower."
+  tab.click("Finish week")
+  tab.press("t")
+  expect tab.count(css(".flowers.moonjar")) == 1 and tab.is_disabled("Try this week")
+  expect tab.count(css(".result, .refusal")) == 0 and text(tab, ".trials-left") == "6 trials left"
+}
+
+const refusal = "No trial is left this season, so nothing new was tried."
+
+test "a season has eight trials, and the eighth can still be read" {
+  tab = paused_after(0)
+  for i in 0..8 {
+    tab.click(if i % 2 == 0 { "None" } else { "Gauze" })
+    tab.click("Try this week")
+  }
+
+  eighth = figures(tab, "moonjar")
+  tab.click("Close trial")
+  tab.click("Try this week")
+  expect text(tab, ".trials-left") == "0 trials left" and not tab.is_visible(refusal)
+  expect figures(tab, "moonjar") == eighth
+
+  tab.click("Close trial")
+  tab.click("Linen")
+  tab.click("Try this week")
+  expect tab.is_visible(refusal) and out_of_date(tab) == ["moonjar"]
+  expect figures(tab, "moonjar") == eighth and text(tab, ".moonjar .tried").contains("Gauze")
+
+  tab.click("Finish week")
+  expect not tab.is_visible(refusal)
+  tab.click("Try this week")
+  expect tab.is_visible(refusal) and tab.count(css(".result")) == 0
+
+  tab.click("Start over")
+  tab.click("Start a new season")
+  expect text(tab, ".trials-left") == "8 trials left" and not tab.is_visible(refusal)
+}
+
+test "two tabs share one trial, but each opens it for itself" {
+  (first, second) = (paused_after(0), paused_after(0))
+  first.click("Try this week")
+  expect second.count(css(".result")) == 0
+  second.click("Try this week")
+  second.click("Gauze")
+  expect text(first, ".trials-left") == "7 trials left" and out_of_date(first) == ["moonjar"]
+
+  second.click("Finish week")
+  second.click("Try this week")
+  expect text(first, ".trials-left") == "6 trials left" and first.count(css(".result")) == 0
+}
