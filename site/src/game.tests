@@ -80,6 +80,19 @@ test "a tab that's behind neither pays twice for a trial nor misses a change to 
   expect tab.is_visible("7 trials left") and tab.count(css(".stale")) == stale
 }
 
+test "a tab that's behind copes with finding a shorter trial than the one that it's showing" {
+  tab = open_tab("/")
+  tab.click("Try this week")
+  longer = tab.stored(:local, "windowsill")
+  for button in ["To dawn", "Linen", "Try this week"] { tab.click(button) }
+  shorter = tab.stored(:local, "windowsill")
+  tab.store(:local, "windowsill", longer)
+  tab.type("Hour of the trial", "139")
+  tab.store(:local, "windowsill", shorter, is_heard: false)
+  tab.click(each("Twice", "Water now", "To dawn"))
+  expect tab.is_visible("132 hours tried") and tab.texts(css(".gauges dd"))[0] == "72 of 72"
+}
+
 test "a tab that's looking back copes with a new season from another" {
   first = open_tab("/")
   first.click("Finish week")
@@ -165,7 +178,7 @@ test "a garden that was saved before weeks remembered their care still opens" {
   tab = open_tab("/")
   tab.click("Finish week")
   before = tab.screen()
-  controls = "As it ended — Watering: Once. Shade: None. Window: Ajar.\n"
+  controls = "It ended with watering Once, shade None, window Ajar.\n"
   older = (tab.stored(:local, "windowsill") else panic("nothing was saved"))
     .replace(`,"controls":{"watering":"weekly","shade":"bare","vent":"ajar"}`, "")
     .replace(`,"controls":null`, "")

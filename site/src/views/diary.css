@@ -6,7 +6,7 @@
 hgroup { display: flex; flex-wrap: wrap; align-items: baseline; gap: 0 0.75rem; margin: 0 }
 h2 { margin: 0; font-size: 1.5rem }
 p { margin: 0 }
-.progress, .controls, .ledger { font-size: 0.85rem; color: var(--muted-foreground) }
+.progress, .ledger { font-size: 0.85rem; color: var(--muted-foreground) }
 
 .weeks { display: grid; grid-template-columns: repeat(12, minmax(0, 1fr)); gap: 2px }
 .week { display: grid; justify-items: center; align-content: start; gap: 0; padding: 0.3rem 0; border-radius: 8px; font-size: 0.78rem }

@@ -8,7 +8,7 @@ import ../rules/kinds { Kind }
 import ../rules/plant { Plant, weeks_to_flower }
 import ../rules/record { Week }
 import ./rosette { Rosette, Specimen }
-import ./tallies { Tallies }
+import ./tallies { Settings, Tallies }
 
 pub view Diary(plant: Plant) {
   live picked = game.picked_week
@@ -87,9 +87,7 @@ view Note(kind: Kind, number: Int, week: Week) {
     if advice.remedy(week, kind) is some(remedy) { " "<em>{remedy.tip}</em> }
   </p>
   <Tallies kind={kind} week={week}/>
-  if week.controls is some(controls) {
-    <p class="controls">"As it ended — {tallies.controls_text(controls)}"</p>
-  }
+  if week.controls is some(controls) { <Settings lead="It ended with" controls={controls}/> }
 }
 
 view Ledger(carbon: Carbon) {

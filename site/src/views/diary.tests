@@ -56,7 +56,7 @@ test "the record says when flowering is out of reach" {
 
 test "a week's note has its five gauges, and the controls that it ended with" {
   tab = open_tab("/")
-  expect tab.count(css(".diary .tallies, .diary .controls")) == 0
+  expect tab.count(css(".diary .tallies, .diary .settings")) == 0
   tab.click(css(".label.tippler"))
   tab.click("Finish week")
   expect tab.texts(css(".diary .tallies dt"))
@@ -81,9 +81,9 @@ test "a week's note has its five gauges, and the controls that it ended with" {
   tab.click("Finish week")
   tab.click("Linen")
   expect tab.texts(css(".diary .tallies b"))[3..] == ["80", "314 of 422"]
-  expect text(tab, ".controls") == "As it ended — Watering: 4 times. Shade: None. Window: Ajar."
+  expect text(tab, ".settings") == "It ended with watering 4 times, shade None, window Ajar."
 
   tab.click(css(".week:nth-of-type(1)"))
   expect tab.texts(css(".diary .tallies dd")) == first_week
-  expect text(tab, ".controls") == "As it ended — Watering: Once. Shade: None. Window: Ajar."
+  expect text(tab, ".settings") == "It ended with watering Once, shade None, window Ajar."
 }

@@ -14,5 +14,9 @@
 .tallies > .broken { --color: var(--alarm) }
 dt { font-size: 0.75rem; line-height: 1.2; color: var(--foreground) }
 dd { display: flex; flex-wrap: wrap; align-items: baseline; justify-content: space-between; gap: 0 0.3rem; margin: 0; line-height: 1.3 }
-b { font-size: 0.9rem; font-weight: 600; font-variant-numeric: tabular-nums; color: var(--color) }
+dd b { font-size: 0.9rem; font-weight: 600; font-variant-numeric: tabular-nums; color: var(--color) }
 small { font-size: 0.72rem; color: var(--muted-foreground) }
+
+.settings { margin: 0; font-size: 0.78rem; line-height: 1.35; color: var(--muted-foreground) }
+.settings span { white-space: nowrap }
+.settings b { font-weight: 400; color: var(--foreground) }

@@ -40,6 +40,13 @@ fn limit_text(measure: Measure, limit: Int) -> Text {
   }
 }
 
-pub fn controls_text(controls: Controls) -> Text {
-  "Watering: {controls.watering.title}. Shade: {controls.shade.title}. Window: {controls.vent.title}."
+pub view Settings(lead: Str, controls: Controls) {
+  <p class="settings">
+    "{lead} "
+    <span>"watering "<b>{controls.watering.title}</b>","</span>
+    " "
+    <span>"shade "<b>{controls.shade.title}</b>","</span>
+    " "
+    <span>"window "<b>{controls.vent.title}</b>"."</span>
+  </p>
 }

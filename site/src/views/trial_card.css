@@ -19,8 +19,7 @@ strong { font-weight: 400; color: var(--growth) }
 .tip { color: var(--primary) }
 .prospect { color: var(--carbon) }
 .lost { color: var(--alarm) }
-.tried { font-size: 0.75rem }
-.stale :global(.tallies) { opacity: 0.7 }
+.stale :global(.tallies) { filter: grayscale(0.7) }
 
 @media (width < 44rem), (62rem <= width < 78rem) {
   .results { grid-template-columns: repeat(2, minmax(0, 1fr)) }

@@ -5,7 +5,7 @@ import ../rules/advice
 import ../rules/calendar
 import ../rules/kinds { Kind }
 import ../rules/trial { Trial }
-import ./tallies { Tallies }
+import ./tallies { Settings, Tallies }
 
 pub view TrialCard() {
   live left = game.garden.trials_left()
@@ -66,8 +66,6 @@ view Result(kind: Kind, tried: Trial, is_current: Bool) {
       }
     </div>
     <Tallies kind={kind} week={@week}/>
-    if @week.controls is some(controls) {
-      <p class="tried">{tallies.controls_text(controls)}</p>
-    }
+    if @week.controls is some(controls) { <Settings lead="Tried with" controls={controls}/> }
   </li>
 }

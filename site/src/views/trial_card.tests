@@ -54,7 +54,7 @@ test "a change marks only its own plant, and putting it back undoes that" {
   tab.click("Tippler: Scorched")
   tab.click("Gauze")
   expect out_of_date(tab) == ["tippler"] and verdicts(tab)[2] == "Scorched"
-  expect text(tab, ".tippler .tried") == "Watering: Once. Shade: None. Window: Ajar."
+  expect text(tab, ".tippler .settings") == "Tried with watering Once, shade None, window Ajar."
   tab.click("None")
   expect out_of_date(tab).is_empty()
   tab.click("Try this week")
@@ -66,7 +66,7 @@ test "a change marks only its own plant, and putting it back undoes that" {
   tab.click("Try this week")
   expect verdicts(tab) == ["Plump", "Plump", "Plump", "Plump"] and out_of_date(tab).is_empty()
   expect figures(tab, "tippler")[1] == "18" and figures(tab, "thimble")[1] == "23"
-  expect text(tab, ".thimble .tried") == "Watering: Once. Shade: Linen. Window: Ajar."
+  expect text(tab, ".thimble .settings") == "Tried with watering Once, shade Linen, window Ajar."
   expect text(tab, ".trials-left") == "6 trials left"
 }
 
@@ -161,7 +161,7 @@ test "a season has eight trials, and the eighth can still be read" {
   tab.click("Linen")
   tab.click("Try this week")
   expect tab.is_visible(refusal) and out_of_date(tab) == ["moonjar"]
-  expect figures(tab, "moonjar") == eighth and text(tab, ".moonjar .tried").contains("Gauze")
+  expect figures(tab, "moonjar") == eighth and text(tab, ".moonjar .settings").contains("Gauze")
 
   tab.click("Finish week")
   expect not tab.is_visible(refusal)
