@@ -85,6 +85,13 @@ test "the guide stops the clock, and explains every kind of leaf" {
   expect tab.count(css(".guide")) == 0 and time(tab) == "22:00 Week 1, night 2"
 }
 
+test "the guide explains trials, and lists their key" {
+  tab = open_tab("/")
+  tab.click("How it works")
+  expect tab.is_visible("Trying a week") and tab.has_text(css(".guide .keys"), "Try this week")
+  expect tab.has_text(css(".guide .trials"), "You have 8 trials a season.")
+}
+
 test "the keys do what the guide says" {
   tab = open_tab("/")
   tab.press("p")
@@ -116,5 +123,19 @@ test "the page fits a phone, a tablet and a laptop" {
   for width in [340, 700, 1000, 1400] {
     tab.resize(width, 800)
     expect not tab.overflows_horizontally(css("html"))
+  }
+}
+
+test "an open trial fits them too, and comes into sight" {
+  tab = open_tab("/")
+  for _ in 0..8 { tab.click("Finish week") }
+  for width in [340, 390, 700, 1000, 1400] {
+    tab.resize(width, 800)
+    tab.press("t")
+    wait(100ms)
+    expect not tab.overflows_horizontally(css("html"))
+    expect not tab.overflows_horizontally(css(".result.turncoat"))
+    expect 0.0 <= tab.bounding_box(css(".trial h2")).y < 600.0
+    tab.click("Close trial")
   }
 }

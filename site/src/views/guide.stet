@@ -4,6 +4,7 @@ import widgets/dialog
 import widgets/shortcuts
 
 import ../commands
+import ../rules/garden { trials_a_season }
 import ../rules/plant { weeks_to_flower }
 import ../rules/record { Growth }
 import ./rosette { Specimen }
@@ -57,6 +58,18 @@ pub view Guide(on.close) {
         </li>
       }
     </ul>
+    <h3>"Trying a week"</h3>
+    <div class="cycle trials">
+      <p>
+        "“Try this week” shows how the week would end for all four if the controls stayed as they stand. No time passes, and no plant is touched. Move across its chart to see any hour in the cutaway."
+      </p>
+      <p>
+        "A result goes out of date when you change that plant's watering or shade, water it by hand, or move the window. Putting a control back before an hour has passed undoes that change's mark."
+      </p>
+      <p>
+        "You have {trials_a_season} trials a season. The latest is kept until its week ends, and reopening it is free. So is trying again while none of its results is out of date."
+      </p>
+    </div>
     <div class="wide-only">
       <h3>"Keys"</h3>
       <shortcuts.Sheet class="keys" commands={commands.commands}/>
