@@ -109,9 +109,20 @@ fn Garden.is_set_as_tried(self, kind: Kind) -> Bool {
   @trial is some(tried) and @vent == tried.vent and @pot(kind).care == tried.start(kind).care
 }
 
+spec fn Garden.is_on_course(self, kind: Kind) -> Bool {
+  @trial is some(tried)
+    and @vent == tried.vent
+    and @pot(kind).care == tried.start(kind).care
+    and not @strayed.has(kind)
+    and @pot(kind).plant == tried.plant_at(kind, @hour)
+}
+
 // Whether there's a trial, and its result for this plant isn't out of date. Only an edited save can
 // fail the last test, which is that the trial leads to the plant as it is now.
 pub fn Garden.is_current(self, kind: Kind) -> Bool {
+  claim result == @is_on_course(kind)
+  claim never panics
+
   @trial is some(tried)
     and @is_set_as_tried(kind)
     and not @strayed.has(kind)
@@ -121,7 +132,7 @@ pub fn Garden.is_current(self, kind: Kind) -> Bool {
 pub type Attempt = made | still_current | none_left | season_over
 
 pub fn Garden.try_week(edit self) -> Attempt {
-  spec was_current = every kind: Kind { (old self).is_current(kind) }
+  spec was_current = every kind: Kind { (old self).is_on_course(kind) }
   claim (result == :season_over) == (old @hour == 2016)
   claim (result == :still_current) == was_current
   claim (result == :made) == (old @hour < 2016 and not was_current and old @trials_used < 8)
@@ -134,7 +145,7 @@ pub fn Garden.try_week(edit self) -> Attempt {
     @trial is some(tried)
       and tried.first_hour == @hour
       and @trials_used == old @trials_used + 1
-      and every kind: Kind { @is_current(kind) }
+      and every kind: Kind { @is_on_course(kind) }
   } else {
     self == old self
   }
@@ -150,6 +161,7 @@ pub fn Garden.try_week(edit self) -> Attempt {
 
 pub fn Garden.set_vent(edit self, vent: Vent) {
   claim @vent == vent and @hour == old @hour and @pots == old @pots
+  claim @strayed == old @strayed
 
   @vent = vent
 }
@@ -158,6 +170,7 @@ pub fn Garden.set_care(edit self, kind: Kind, care: Care) {
   spec was = old @pot(kind)
   claim @differs_only_in(kind, old self) and @pot(kind).care == care
   claim @pot(kind).plant == was.plant and @pot(kind).recent == was.recent
+  claim @strayed == old @strayed
 
   @pots[Int(kind)].care = care
 }
@@ -169,6 +182,11 @@ pub fn Garden.pour(edit self, kind: Kind) {
   claim @pot(kind).plant.this_week == Week { ..was.plant.this_week, was_watered_by_hand: true }
   claim @pot(kind).plant.carbon == was.plant.carbon
   claim @pot(kind).care == was.care and @pot(kind).recent == was.recent
+  claim every other: Kind {
+    if @trial is not none {
+      @strayed.has(other) == (other == kind or old @strayed.has(other))
+    }
+  }
 
   @pots[Int(kind)].pour()
   if @trial is not none and not @strayed.has(kind) { @strayed.push(kind) }
@@ -195,6 +213,23 @@ pub fn Garden.pass_hour(edit self) {
       pot.recent.last() is some(latest)
         and latest.air == air.air_at(old @hour, @forecast[old @hour / 168], @vent, pot.care.shade)
         and pot.recent == earlier[if earlier.size < 48 { 0 } else { 1 }..] + [latest]
+    }
+  }
+
+  // A current result comes true. The plant lives the very hour that was tried, and ends it as it
+  // did in the trial, record and all. The result is then still current, unless the week is over.
+  claim every kind: Kind {
+    if (old self).is_on_course(kind) and old @trial is some(tried) {
+      @pot(kind).recent.last() == tried.reading_at(kind, old @hour)
+        and @pot(kind).plant == tried.plant_at(kind, @hour)
+        and (@hour == tried.end() or @is_on_course(kind))
+    }
+  }
+
+  // An hour under other controls leaves a result out of date for good.
+  claim every kind: Kind {
+    if @trial is not none {
+      @strayed.has(kind) == (old @strayed.has(kind) or not @is_set_as_tried(kind))
     }
   }
 

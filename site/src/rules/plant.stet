@@ -57,6 +57,10 @@ pub spec fn Reading.follows(self, earlier: Reading) -> Bool {
   @acid_before() == earlier.acid and @loose_before() == earlier.loose
 }
 
+pub spec fn Reading.starts_from(self, plant: Plant) -> Bool {
+  @acid_before() == plant.carbon.acid and @loose_before() == plant.carbon.loose
+}
+
 pub spec fn Reading.shows(self, plant: Plant) -> Bool {
   @acid == plant.carbon.acid and @loose == plant.carbon.loose and @reserve == plant.water.reserve
 }

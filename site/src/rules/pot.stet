@@ -90,6 +90,12 @@ pub fn Pot.pass_hour(edit self, hour: Hour, weather: Weather, vent: Vent) {
     and latest.pores == pores.decide(@plant.kind(), old @plant.water.reserve, own_air)
   claim @care == old @care
 
+  // It's the very hour that a trial would work out.
+  claim {
+    tried = tended(old @plant, old @care, hour, weather, vent)
+    @plant == tried.0 and @recent.last() == tried.1
+  }
+
   // The hour's tallies are kept, and go into the record with the controls if the week is over.
   claim {
     is_dim = hour % 24 == 23 and @plant.carbon.acid >= 6
@@ -146,4 +152,16 @@ pub fn Pot.after_hour(take self, hour: Hour, weather: Weather, vent: Vent) -> Po
 
   @pass_hour(hour, weather, vent)
   self
+}
+
+// Likewise for `tend`.
+pub fn tended(
+  take plant: Plant,
+  care: Care,
+  hour: Hour,
+  weather: Weather,
+  vent: Vent,
+) -> (Plant, Reading) {
+  reading = tend(edit plant, care, hour, weather, vent)
+  (plant, reading)
 }
