@@ -1,4 +1,4 @@
-.tallies { display: grid; grid-template-columns: repeat(auto-fit, minmax(min(8.6rem, 100%), 1fr)); gap: 0.4rem 1.25rem; margin: 0 }
+.tallies { display: grid; grid-template-columns: repeat(auto-fit, minmax(min(8.6rem, 100%), 1fr)); align-content: start; gap: 0.4rem 1.25rem; margin: 0 }
 
 /* Each gauge has a bar along its foot, with a tick at the limit. */
 .tallies > div {
