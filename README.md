@@ -48,7 +48,8 @@ It's written in Stet, whose pages are experimental. It has only been tried in Ch
 - **An edited save that stays self-consistent is believed,** so someone can turn a scorched week
   plump, or give themselves their trials back.
 - **Saves are in the browser's ordinary storage.** A browser that's killed can lose its last minute
-  of them, which may be several weeks.
+  of them, which may be several weeks. A tab that's still running the page from before trials drops
+  the trial and its count when it saves.
 
 ## The rules that it keeps
 
@@ -69,6 +70,12 @@ These are **proved**, for every input.
 | A week is parched, floppy, soggy, scorched or stunted just when that's the first of those limits that its tallies break, and otherwise it's plump. A plant flowers just when it has nine plump weeks. | record.stet, plant.stet |
 | Every week that isn't plump gets a note. Any advice in it can be followed from where the controls stood as the week ended, and answers trouble that the week had. It's never more light or less water for a scorched plant, more shade for a stunted one, more water for a soggy or floppy one, or a wider window after frost or dry night air has shut its pores for twelve hours. | advice.stet, pot.stet |
 | A pour or a change of care touches only its own pot. A skip stops at the hour that was asked for, or at the season's end. Passing time never panics. | garden.stet |
+| While a result isn't out of date, each hour that its plant lives is the very hour that the trial has, and the week goes into the record as the trial has it. Passing time leaves it current. | garden.stet, trial.stet |
+| A result is out of date while its controls differ from those that were tried, and for good once its plant has been watered by hand or has lived an hour under other controls. Nothing else that's done to a garden marks it. | garden.stet |
+| Trying changes no plant and no record, and passes no time. A new trial costs one of the garden's eight, and is made just when one is left, the season isn't over, and there aren't four current results. Nothing gives one back, or changes a trial before its week ends. | garden.stet |
+| Every hour of a trial keeps the rules about carbon and the store, begins where the one before ended, adds just its own sugar to the week's, and has its pores decided by the plant's water and its own air. | trial.stet |
+| A trial says that a plant would flower just when that would be its ninth plump week, and that it would lose its chance just when that would be its fourth bad one. | trial.stet |
+| A plump week has no gauge on the wrong side of its limit, and any other week has the one that its verdict names. | limits.stet |
 
 Two things are proved of the page itself, under Stet's experimental model of pages. No button or key
 calls `start_season`, which replaces the plants, until the gardener has said yes (app.stet). And no
@@ -86,9 +93,13 @@ says so, and shows a new season with its clock stopped, which replaces the save 
   one, to the plant's store and its week's sugar. The latest has the plant's water.
 - The record adds up to the plant's carbon and sugar. No week made sugar before the carbon for it
   came in, or counted more than its hours allow.
+- No more than eight trials have been used. One that's kept has been paid for, and is of this week,
+  with its weather and after its record.
 
 The season isn't played again, so an edit that keeps all of that true is believed, such as one to an
-hour's temperature, or one that moves some of a week's carbon from night to day.
+hour's temperature, or one that moves some of a week's carbon from night to day. A
+trial is saved only as its starting point, and its hours are worked out again from that. If they
+don't lead to a plant as it is now, that plant's result is shown as out of date.
 
 These are **only tested**.
 
@@ -102,8 +113,9 @@ These are **only tested**.
 - That watering "4 times" ends any thirst.
 - Everything that's drawn or said, the controls, and that a saved garden opens as it was left.
 - That opening the page changes no save, and that one tab's controls don't undo another's.
+- That tabs share one trial and one count, and that a new season or an older save has eight.
 
-## Choices that the brief left open
+## Choices that the brief and the tickets left open
 
 - The night window is shared, so what suits one plant may not suit its neighbor.
 - A full store doesn't shut the pores, since the brief has them decided by water and air alone.
@@ -111,6 +123,12 @@ These are **only tested**.
 - A week's advice goes by the controls at its end, and doesn't change when they do. Water and acid
   carry over, so if every cure is already in place, the note is "It was still recovering."
   Watering by hand doesn't count as a way to give more than "4 times".
+- An open trial takes the place of the real cutaway and its two-day chart, even while the clock runs.
+  Each tab opens and closes it for itself, and a reload closes it. Reopening it stops the clock.
+- A trial opens on the first of the hours when the chosen plant's store is fullest, and goes back to
+  that when another plant is chosen.
+- Watering by hand marks a result even if the pot was too full to take any. An hour under another
+  shade marks it for good even at night, when the shade made no difference.
 - Only one season is kept, so the page asks before it starts another, even once this one is over.
 - A season opens on its second night, so that there's a rhythm to see. The first season's weather
   is always the same, and later ones shuffle its weeks.
@@ -123,4 +141,4 @@ narration.stet puts an hour or a week into words, and site/src/views draws it al
 
 The page uses Stet's look, icons, tabs, dialog, tooltips and shortcuts. It leaves out toasts, since a
 week's verdicts have to stay until they've been acted on, and extra/data_table, since the record is
-a row of leaves and not a table.
+a row of leaves and a trial is four cards of gauges, and neither is a table.
