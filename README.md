@@ -13,6 +13,7 @@ flowers.
   soggy or parched for good. Press a week in the record to pick out its leaves, and to see
   its five gauges and the controls that it ended with.
 - **Try a week** before living it, up to eight times a season.
+- **Breathe on a plant,** once a night, to give it a little more carbon.
 
 "How it works" explains the rest, and lists the keys. The garden is saved in your browser.
 
@@ -30,12 +31,26 @@ It's written in Stet, whose pages are experimental. It has only been tried in Ch
 - **A season has eight,** which are saved with the garden and shared by every tab. A garden that was
   saved before there were trials has eight too.
 - **The latest trial is kept until its week ends,** and its figures never change. Closing it and
-  reopening it cost nothing.
+  reopening it cost nothing. Starting the clock closes it in that tab.
 - **A result goes out of date** when its plant's watering or shade changes, when the plant is watered
-  by hand, or when the window changes. Putting a control back before an hour has passed undoes that
-  change's mark. Any other result is exactly what that plant's week will bring, hour for hour.
+  by hand or breathed on, or when the window changes. Putting a control back before an hour has
+  passed undoes that change's mark. Any other result is exactly what that plant's week will bring,
+  hour for hour.
 - **Trying again** while all four are current only reopens the trial. Otherwise it spends one, or
   says that none is left.
+
+## Breaths
+
+- **"Breathe on it"** (key b) adds 6 carbon to the chosen plant's air for the next hour that passes,
+  whether that's played or skipped. It passes no time, costs no water, and touches no other plant.
+  What's stored counts as the night's carbon, and that hour's caption mentions the breath.
+- **Each plant can have one a night,** given while the clock says 18:00 to 05:00, until the season is
+  over. One that's given between weeks belongs to the coming night. An unused one isn't carried over.
+- **It gets in as any carbon does:** only through open pores, and only as far as the store has room.
+  The rest is lost, it was still that night's breath, and the caption says what happened.
+- **A trial counts a breath that's already on its way,** and no later ones.
+- **Breaths are saved with the garden,** and shared by every tab. In a new season, or a garden that
+  was saved before there were breaths, no plant has had tonight's.
 
 ## Limits
 
@@ -123,8 +138,9 @@ These are **only tested**.
 - A week's advice goes by the controls at its end, and doesn't change when they do. Water and acid
   carry over, so if every cure is already in place, the note is "It was still recovering."
   Watering by hand doesn't count as a way to give more than "4 times".
-- An open trial takes the place of the real cutaway and its two-day chart, even while the clock runs.
-  Each tab opens and closes it for itself, and a reload closes it. Reopening it stops the clock.
+- An open trial takes the place of the real cutaway and its two-day chart. Each tab opens and closes
+  it for itself, and a reload closes it. Reopening it stops the clock. A skip doesn't start the clock,
+  so it leaves the trial open.
 - A trial opens on the first of the hours when the chosen plant's store is fullest, and goes back to
   that when another plant is chosen.
 - Watering by hand marks a result even if the pot was too full to take any. An hour under another
