@@ -68,7 +68,7 @@ pub fn start_over() {
 fn start_season() {
   @saved.set(new_season(shuffled_forecast(Random.below(1_000_000))))
   stand_by()
-  @is_playing = true
+  play()
 }
 
 fn stand_by() {
@@ -104,7 +104,13 @@ pub fn finish_week() { skip_to_next(calendar.hours_a_week) }
 
 pub fn toggle_playing() {
   @hours_back = 0
-  @is_playing = not @is_playing and not @garden.is_over()
+  if @is_playing or @garden.is_over() { pause() } else { play() }
+}
+
+// An open trial would hold the cutaway still while the clock ran.
+fn play() {
+  close_trial()
+  @is_playing = true
 }
 
 pub fn pause() { @is_playing = false }

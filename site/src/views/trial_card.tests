@@ -185,3 +185,28 @@ test "two tabs share one trial, but each opens it for itself" {
   second.click("Try this week")
   expect text(first, ".trials-left") == "6 trials left" and first.count(css(".result")) == 0
 }
+
+test "pressing Play closes the trial, which can be reopened for nothing" {
+  tab = paused_after(0)
+  tab.click("Try this week")
+  expect tab.count(css(".in-trial")) == 1
+  tab.click("Play")
+  expect tab.count(css(".result, .in-trial")) == 0 and tab.is_visible("20 of 72")
+  wait(801ms)
+  expect tab.is_visible("25 of 72")
+
+  tab.click("Reopen trial")
+  wait(1m)
+  expect text(tab, ".time strong") == "23:00" and text(tab, ".trials-left") == "7 trials left"
+  expect verdicts(tab).size == 4 and out_of_date(tab).is_empty()
+}
+
+test "the key and the week's own button close it too, but only in their tab" {
+  (first, second) = (paused_after(1), open_tab("/"))
+  first.click("Try this week")
+  second.click("Reopen trial")
+  if each(true, false) { first.press("p") } else { first.click("Start week 2") }
+  expect first.count(css(".result, .in-trial")) == 0
+  wait(801ms)
+  expect text(second, ".time strong") == "19:00" and verdicts(second).size == 4
+}
