@@ -1,3 +1,5 @@
+import codec
+import sha256
 import ./air { Shade }
 import ./carbon { Harvest }
 import ./plant { Reading }
@@ -369,4 +371,29 @@ fn marked(garden: Garden, tried: Garden?, is_marked: [Bool]) -> List<Kind> {
     was = tried else return true
     is_marked[Int(kind)] or garden.vent != was.vent or garden.pot(kind).care != was.pot(kind).care
   })
+}
+
+// Each control goes round its choices at its own rate, so that they meet in many ways. The digests
+// were taken before there were breaths.
+test "a season without breaths goes as it always has, hour for hour" {
+  (forecast, digest) =
+    each((first_forecast, "1b1d9ec2a05ef3e1"), (shuffled_forecast(1), "b77b58bbc2129116"))
+  var garden = Garden(forecast), story = ""
+  for hour in 0..hours_a_season {
+    garden.set_vent(Vent.all[hour / 53 % 3])
+    for i, kind in Kind.all {
+      watering = Watering.all[(hour / 211 + i) % 4]
+      garden.set_care(kind, Care { watering, shade: Shade.all[(hour / 97 + i) % 3] })
+      if hour % 401 == 100 * i { garden.pour(kind) }
+    }
+
+    garden.pass_hour()
+    for pot in garden.pots {
+      story.add(json.encode(pot.plant.carbon) + json.encode(pot.plant.water))
+      story.add(json.encode(pot.plant.this_week))
+    }
+  }
+
+  for pot in garden.pots { story.add(json.encode(pot.plant.past_weeks)) }
+  expect codec.hex(sha256.sha256(story))[..16] == digest
 }
