@@ -1,4 +1,5 @@
-// The air at a leaf, which follows from the weather, the hour, the window and the shade.
+// The air at a leaf, which follows from the weather, the hour, the window, the shade and any
+// breath.
 import json { Json }
 import ./calendar { Hour }
 
@@ -33,8 +34,10 @@ pub Shade is Json
 
 pub type Level = Int where 0 <= it <= 15
 
-// carbon is how many units open pores can take from this air in an hour.
-pub data Air { light: Level, carbon: Level, dryness: Level, celsius: Int }
+pub const carbon_in_a_breath = 6
+
+// carbon is how many units open pores can take from this air in an hour, counting any breath's.
+pub data Air { light: Level, carbon: Level, dryness: Level, celsius: Int, has_breath: Bool = false }
 
 pub Air is Json
 
@@ -43,19 +46,35 @@ const room = Air { light: 0, carbon: 8, dryness: 2, celsius: 19 }
 // The sun's strength in each hour from dawn, as a percentage of its strength at noon.
 const sun_percent: List<Int> = [20, 45, 65, 80, 95, 100, 100, 95, 80, 65, 45, 20]
 
-pub fn air_at(hour: Hour, weather: Weather, vent: Vent, shade: Shade) -> Air {
+pub fn air_at(
+  hour: Hour,
+  weather: Weather,
+  vent: Vent,
+  shade: Shade,
+  has_breath: Bool = false,
+) -> Air {
   claim (result.light == 0) == (hour % 24 < 12)
+  claim result.has_breath == (has_breath and hour % 24 < 12)
+  claim if hour % 24 < 12 {
+    result.carbon == vent.carbon + (if has_breath { 6 } else { 0 })
+  }
+
   claim never panics
 
-  if calendar.is_night(hour) { night_air(weather, vent) } else { day_air(hour, weather, shade) }
+  if calendar.is_night(hour) {
+    night_air(weather, vent, has_breath)
+  } else {
+    day_air(hour, weather, shade)
+  }
 }
 
-fn night_air(weather: Weather, vent: Vent) -> Air {
+fn night_air(weather: Weather, vent: Vent, has_breath: Bool) -> Air {
   Air {
     light: 0,
-    carbon: vent.carbon,
+    carbon: vent.carbon + (if has_breath { carbon_in_a_breath } else { 0 }),
     dryness: mix(room.dryness, weather.night_dryness, vent.outside_percent),
     celsius: mix(room.celsius, weather.low, vent.outside_percent),
+    has_breath,
   }
 }
 

@@ -18,6 +18,9 @@ pub fn day_of(hour: Hour) -> Int { hour % hours_a_week / hours_a_day }
 pub fn since_dusk(hour: Hour) -> Int { hour % hours_a_day }
 pub fn is_night(hour: Hour) -> Bool { since_dusk(hour) < hours_a_night }
 
+// How many nights of the season came before the latest one to have begun.
+pub fn night_of(hour: Hour) -> Int { hour / hours_a_day }
+
 // The time on a 24-hour clock, such as "06:00".
 pub fn clock_text(hour: Hour) -> Text { "{((hour + dusk) % hours_a_day).zero_pad(2)}:00" }
 

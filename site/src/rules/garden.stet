@@ -1,7 +1,7 @@
 // The whole windowsill, through one season.
 import json { Json }
 import random
-import ./air { Vent, Weather }
+import ./air { Air, Vent, Weather }
 import ./calendar { Hour, hours_a_season, weeks_a_season }
 import ./kinds { Kind }
 import ./pot { Care, Pot }
@@ -36,8 +36,8 @@ pub type Garden {
   pub readonly trials_used: TrialCount = 0,
   // The latest trial, until its week ends.
   pub readonly trial: Trial? = none,
-  // The plants that have left that trial for good, by being watered by hand or by living an hour
-  // under other controls.
+  // The plants that have left that trial for good, by being watered by hand or breathed on, or by
+  // living an hour under other controls.
   pub readonly strayed: List<Kind> = [],
 }
   // There's one pot of each kind, and each has a record of every week that has ended.
@@ -47,10 +47,13 @@ pub type Garden {
   claim every pot in @pots { pot.recent.size == min(@hour, 48) }
   claim every pot in @pots { pot.remembers_its_sugar(@hour) }
   // No week has counted more than its hours allow.
-  claim every pot in @pots { pot.plant.this_week.fits_in(@hour % 168) }
+  claim every pot in @pots { pot.plant.fits_by(@hour) }
   claim every pot in @pots {
     every week in pot.plant.past_weeks { week.fits_in(168) }
   }
+  // No plant has had two breaths in a night, and only breathing on one brings it a breath.
+  claim every pot in @pots { pot.remembers_one_breath_a_night(@hour) }
+  claim every method except [breathe_on] { @has_the_breaths_of(old self) }
   // Nothing that's done to a garden rewrites its record or its forecast, or turns back its clock.
   claim every method { @grew_from(old self) }
   // A trial has been paid for, and is of this week, with its weather and after its record.
@@ -76,6 +79,10 @@ spec fn Garden.grew_from(self, earlier: Garden) -> Bool {
 spec fn Garden.keeps_trial_of(self, earlier: Garden) -> Bool {
   @trials_used == earlier.trials_used
     and (if @hour / 168 == earlier.hour / 168 { @trial == earlier.trial } else { @trial is none })
+}
+
+spec fn Garden.has_the_breaths_of(self, earlier: Garden) -> Bool {
+  every i, pot in earlier.pots { @pots[i].plant.breath_hour == pot.plant.breath_hour }
 }
 
 spec fn Garden.is_set_like(self, other: Garden) -> Bool {
@@ -189,7 +196,52 @@ pub fn Garden.pour(edit self, kind: Kind) {
   }
 
   @pots[Int(kind)].pour()
+  @leave_trial(kind)
+}
+
+fn Garden.leave_trial(edit self, kind: Kind) {
   if @trial is not none and not @strayed.has(kind) { @strayed.push(kind) }
+}
+
+// Whether a plant can be breathed on now, and if it can't, why not.
+pub type Breath = available | on_its_way | had_tonight | not_by_day | season_over
+
+pub fn Garden.breath(self, kind: Kind) -> Breath {
+  spec given = @pot(kind).plant.breath_hour
+  spec is_a_night = @hour < 2016 and @hour % 24 < 12
+  spec is_used = given is some(hour) and hour >= @hour - @hour % 24
+  claim (result == :available) == (is_a_night and not is_used)
+  claim (result == :on_its_way) == (is_a_night and given == @hour)
+  claim (result == :had_tonight) == (is_a_night and is_used and given != @hour)
+  claim (result == :season_over) == (@hour == 2016)
+  claim never panics
+
+  if @is_over() { return :season_over }
+  if not calendar.is_night(@hour) { return :not_by_day }
+  latest = @pot(kind).plant.breath_hour else return :available
+  if latest == @hour { return :on_its_way }
+  if calendar.night_of(latest) == calendar.night_of(@hour) { :had_tonight } else { :available }
+}
+
+pub fn Garden.breathe_on(edit self, kind: Kind) {
+  spec was = old @pot(kind)
+  spec is_given = (old self).breath(kind) == :available
+  claim if is_given { @pot(kind).plant.breath_hour == @hour } else { self == old self }
+
+  // It passes no time and touches no other plant, and this one is as it was until the hour passes.
+  claim @differs_only_in(kind, old self)
+  claim @pot(kind).plant.carbon == was.plant.carbon and @pot(kind).plant.water == was.plant.water
+  claim @pot(kind).plant.this_week == was.plant.this_week
+  claim @pot(kind).care == was.care and @pot(kind).recent == was.recent
+  claim every other: Kind {
+    if @trial is not none {
+      @strayed.has(other) == ((is_given and other == kind) or old @strayed.has(other))
+    }
+  }
+
+  if @breath(kind) != :available { return }
+  @pots[Int(kind)].expect_breath(@hour)
+  @leave_trial(kind)
 }
 
 pub fn Garden.pass_hour(edit self) {
@@ -206,12 +258,13 @@ pub fn Garden.pass_hour(edit self) {
     self == old self
   }
 
-  // The hour that each pot adds to its memory has that air, under its own shade.
+  // The hour that each pot adds to its memory has that air, under its own shade and with any breath
+  // that was on its way.
   claim every i, pot in @pots {
     if old @hour < hours_a_season {
       earlier = (old @pots)[i].recent
       pot.recent.last() is some(latest)
-        and latest.air == air.air_at(old @hour, @forecast[old @hour / 168], @vent, pot.care.shade)
+        and latest.air == @air_of(pot, old @hour)
         and pot.recent == earlier[if earlier.size < 48 { 0 } else { 1 }..] + [latest]
     }
   }
@@ -240,7 +293,7 @@ pub fn Garden.pass_hour(edit self) {
   }
 
   // Each week's carbon is limited, so the total can't overflow.
-  prove every pot in @pots { pot.plant.carbon.breathed <= 8 * @hour }
+  prove every pot in @pots { pot.plant.carbon.breathed <= 15 * @hour }
   for edit pot in @pots { pot.pass_hour(@hour, weather, @vent) }
   @hour += 1
   if @hour % calendar.hours_a_week == 0 {
@@ -263,15 +316,18 @@ pub fn Garden.skip_to_next(edit self, period: Int) {
   }
 }
 
-// Whether each remembered hour from `start` on had the air of its pot's shade, the window and its
-// own week's weather.
+// The air of a pot's shade, the window, the hour's own week's weather and any breath in that hour.
+spec fn Garden.air_of(self, pot: Pot, hour: Hour) -> Air {
+  has_breath = pot.plant.breath_hour == hour
+  air.air_at(hour, @forecast[hour / 168], @vent, pot.care.shade, has_breath: has_breath)
+}
+
+// Whether each remembered hour from `start` on had that air.
 spec fn Garden.has_had_its_air_since(self, start: Hour) -> Bool {
   every pot in @pots {
     every i, reading in pot.recent {
       hour = @hour - pot.recent.size + i
-      if hour >= start {
-        reading.air == air.air_at(hour, @forecast[hour / 168], @vent, pot.care.shade)
-      }
+      if hour >= start { reading.air == @air_of(pot, hour) }
     }
   }
 }

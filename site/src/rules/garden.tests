@@ -3,6 +3,7 @@ import sha256
 import ./air { Shade }
 import ./carbon { Harvest }
 import ./plant { Reading }
+import ./pores { Pores }
 import ./pot { Watering }
 import ./record { Controls, Growth, Week }
 
@@ -218,7 +219,7 @@ test "a saved hour is refused if its water or its glare couldn't be drawn" {
 }
 
 type Period = Int where 1 <= it <= hours_a_season
-type Step = care(Kind, Care) | vent(Vent) | pour(Kind) | skip(Period) | try_week
+type Step = care(Kind, Care) | vent(Vent) | pour(Kind) | breathe(Kind) | skip(Period) | try_week
 
 test "whatever a gardener does, the saved garden opens as it was" (seed: Int, steps: List<Step>) {
   var garden = Garden(shuffled_forecast(seed))
@@ -227,6 +228,7 @@ test "whatever a gardener does, the saved garden opens as it was" (seed: Int, st
       :care(kind, care) => garden.set_care(kind, care)
       :vent(vent) => garden.set_vent(vent)
       :pour(kind) => garden.pour(kind)
+      :breathe(kind) => garden.breathe_on(kind)
       :skip(period) => garden.skip_to_next(period)
       :try_week => _ = garden.try_week()
     }
@@ -238,6 +240,7 @@ test "whatever a gardener does, the saved garden opens as it was" (seed: Int, st
 test "a skip ends just as watching every hour would" (start: Period, period: Period, care: Care) {
   var skipped = garden_at(start)
   skipped.set_care(:tippler, care)
+  skipped.breathe_on(:moonjar)
   var watched = copy skipped
   skipped.skip_to_next(period)
   while watched.hour < skipped.hour { watched.pass_hour() }
@@ -313,7 +316,15 @@ test "a result is out of date if an edited save has hidden that its plant was wa
 }
 
 type Wait = Int where 1 <= it <= 60
-type Move = care(Kind, Care) | vent(Vent) | pour(Kind) | wait(Wait) | put_back | try_week
+
+type Move =
+  | care(Kind, Care)
+  | vent(Vent)
+  | pour(Kind)
+  | breathe(Kind)
+  | wait(Wait)
+  | put_back
+  | try_week
 
 // The model keeps a copy of the garden as it was tried, and a mark for each plant.
 test "trials are spent and go out of date as the rules say" (start: Period, moves: List<Move>) {
@@ -325,6 +336,10 @@ test "trials are spent and go out of date as the rules say" (start: Period, move
       :pour(kind) => {
         garden.pour(kind)
         is_marked[Int(kind)] = true
+      }
+      :breathe(kind) => {
+        if garden.breath(kind) == :available { is_marked[Int(kind)] = true }
+        garden.breathe_on(kind)
       }
       :put_back => if tried is some(was) {
         garden.set_vent(was.vent)
@@ -396,4 +411,120 @@ test "a season without breaths goes as it always has, hour for hour" {
 
   for pot in garden.pots { story.add(json.encode(pot.plant.past_weeks)) }
   expect codec.hex(sha256.sha256(story))[..16] == digest
+}
+
+// The model keeps a note of who has had tonight's breath, which it wipes at dusk, and of whose
+// breath is on its way. Here `put_back` saves the garden and opens it again.
+test "a breath adds 6 carbon to the next hour's air, once a night" (
+  start: Period,
+  moves: List<Move>,
+) {
+  var garden = garden_at(start), has_had = [false; 4], is_coming = [false; 4]
+  for move in moves {
+    match move {
+      :care(kind, care) => garden.set_care(kind, care)
+      :vent(vent) => garden.set_vent(vent)
+      :pour(kind) => garden.pour(kind)
+      :try_week => _ = garden.try_week()
+      :put_back => garden = json.decode<Garden>(json.encode(garden))
+      :breathe(kind) => {
+        clock = calendar.clock_text(garden.hour)
+        is_allowed =
+          (clock >= "18:00" or clock <= "05:00") and garden.hour < 2016 and not has_had[Int(kind)]
+        expect (garden.breath(kind) == :available) == is_allowed
+        garden.breathe_on(kind)
+        if is_allowed {
+          has_had[Int(kind)] = true
+          is_coming[Int(kind)] = true
+        }
+      }
+      :wait(hours) => for _ in 0..min(hours, 2016 - garden.hour) {
+        before = copy garden
+        garden.pass_hour()
+        for i, was in before.pots {
+          plain = air.air_at(before.hour, before.weather(), before.vent, was.care.shade)
+          hour = latest(garden, was.plant.kind())
+          carbon = plain.carbon + (if is_coming[i] { 6 } else { 0 })
+          expect hour.air == Air { ..plain, carbon, has_breath: is_coming[i] }
+          expect hour.stored <= (if hour.pores.is_open { carbon } else { 0 })
+        }
+
+        is_coming = [false; 4]
+        if calendar.clock_text(garden.hour) == "18:00" { has_had = [false; 4] }
+      }
+    }
+  }
+}
+
+fn latest(garden: Garden, kind: Kind) -> Reading {
+  garden.pot(kind).recent.last() else panic("no hour has passed")
+}
+
+test "a breath is lost on shut pores, whatever shut them, and was still tonight's" {
+  (weather, weeks, watering, why) = each(
+    (Weather.frosty, 0, Watering.weekly, Pores.too_cold),
+    (Weather.windy, 0, Watering.weekly, Pores.too_dry),
+    (Weather.mild, 4, Watering.none_at_all, Pores.too_thirsty),
+    (Weather.mild, 1, Watering.often, Pores.shut_for_the_night),
+  )
+  var garden = Garden(List.filled(weeks_a_season, weather))
+  garden.set_care(:tippler, Care { watering })
+  for _ in 0..weeks { garden.skip_to_next(calendar.hours_a_week) }
+  garden.set_vent(:wide)
+  var plain = copy garden
+  garden.breathe_on(:tippler)
+  garden.pass_hour()
+  expect latest(garden, :tippler).pores == why and garden.breath(:tippler) == :had_tonight
+
+  // It doesn't wait for them to open, either.
+  garden.set_vent(:shut)
+  garden.skip_to_next(calendar.hours_a_week)
+  plain.pass_hour()
+  plain.set_vent(:shut)
+  plain.skip_to_next(calendar.hours_a_week)
+  expect garden.pot(:tippler).plant.past_weeks == plain.pot(:tippler).plant.past_weeks
+}
+
+test "a breath never overfills a store" {
+  // A Thimble holds 24, and gains 5 an hour from dusk at hour 24.
+  (hour, stored) = each((26, 11), (27, 9), (28, 4), (29, 0))
+  var garden = garden_at(hour)
+  garden.breathe_on(:thimble)
+  garden.pass_hour()
+  expect latest(garden, :thimble).stored == stored
+}
+
+test "a garden still opens after a week's first hour has had a breath and a wide window" {
+  var garden = garden_at(168)
+  garden.set_vent(:wide)
+  garden.breathe_on(:moonjar)
+  for _ in 0..7 {
+    garden.pass_hour()
+    _ = garden.try_week()
+    expect json.try_decode<Garden>(json.encode(garden)) == garden
+  }
+
+  expect garden.pot(:moonjar).plant.this_week.night_carbon == 7 * 7 + 6
+}
+
+test "a garden that was saved before there were breaths has all of tonight's to give" {
+  garden = garden_at(200)
+  older = json.encode(garden).replace(`,"has_breath":false`, "")
+  expect not older.contains("breath_hour") and not older.contains("has_breath")
+  expect json.try_decode<Garden>(older) == garden
+  expect Kind.all.all(kind => garden.breath(kind) == :available)
+}
+
+test "a saved garden is refused if its breaths disagree with its hours" {
+  var garden = garden_at(1)
+  garden.breathe_on(:moonjar)
+  garden.skip_to_next(6)
+  expect opens_with(garden, `"breath_hour":1`, `"breath_hour":1`)
+  (honest, forged) = each(
+    (`,"breath_hour":1`, ""),
+    (`"breath_hour":1`, `"breath_hour":6`),
+    (`"breath_hour":1`, `"breath_hour":24`),
+    (`"has_breath":false`, `"has_breath":true`),
+  )
+  expect not opens_with(garden, honest, forged)
 }

@@ -1,7 +1,7 @@
 // One plant, and what an hour does to it.
 import json { Json }
 import ./air { Air }
-import ./calendar { weeks_a_season }
+import ./calendar { Hour, weeks_a_season }
 import ./carbon { Carbon, Harvest, carbon_per_sugar }
 import ./kinds { Kind }
 import ./pores { Pores }
@@ -70,6 +70,8 @@ pub type Plant {
   pub readonly water: Water,
   pub readonly this_week: Week = Week {},
   pub readonly past_weeks: List<Week> = [],
+  // The hour in which the gardener's latest breath arrived, or is about to.
+  pub readonly breath_hour: Hour? = none,
 }
   // The weeks in the record add up to just the sugar that the plant has made.
   claim @past_weeks.sum(week => week.sugar) + @this_week.sugar == @carbon.sugar
@@ -117,6 +119,20 @@ pub fn Plant.pour(edit self) {
 pub fn Plant.pour_by_hand(edit self) {
   @pour()
   @this_week.was_watered_by_hand = true
+}
+
+pub fn Plant.gets_breath_in(self, hour: Hour) -> Bool { @breath_hour == hour }
+
+pub fn Plant.expect_breath(edit self, hour: Hour) { @breath_hour = hour }
+
+// Whether this week's tallies and the latest breath could have come about by `now`. Until tonight's
+// breath has arrived, the tallies have no room for it.
+pub spec fn Plant.fits_by(self, now: Hour) -> Bool {
+  hours = now % 168
+  has_arrived = @breath_hour is some(given) and given < now and given / 24 == now / 24
+  @this_week.fits_in(hours)
+    and (has_arrived or @this_week.breathed() <= 8 * hours + 6 * (hours / 24))
+    and (if @breath_hour is some(given) { given <= now and given % 24 < 12 } else { true })
 }
 
 spec fn one_if(condition: Bool) -> Int {
@@ -183,6 +199,7 @@ pub fn Plant.live_hour(edit self, air: Air) -> Reading {
   claim @this_week.dim_days == week.dim_days
   claim @this_week.was_watered_by_hand == week.was_watered_by_hand
   claim @past_weeks == old @past_weeks and @kind() == old @kind()
+  claim @breath_hour == old @breath_hour
 
   choice = pores.decide(@kind(), @water.reserve, air)
   stored = @carbon.store(if choice == :night_breathing { air.carbon } else { 0 })

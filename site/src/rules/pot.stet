@@ -72,23 +72,42 @@ pub spec fn Pot.remembers_its_sugar(self, now: Hour) -> Bool {
   }
 }
 
+// Whether no two remembered hours of one night had a breath, and the plant knows of the latest that
+// did, so that it can't be given another that night.
+pub spec fn Pot.remembers_one_breath_a_night(self, now: Hour) -> Bool {
+  first = now - @recent.size
+  every i, reading in @recent {
+    if reading.air.has_breath {
+      hour = first + i
+      hour % 24 < 12
+        and @plant.breath_hour is some(latest)
+        and (hour == latest or hour / 24 < latest / 24)
+        and every j in 0..i {
+          not @recent[j].air.has_breath or (first + j) / 24 < hour / 24
+        }
+    }
+  }
+}
+
 pub fn Pot.pour(edit self) { @plant.pour_by_hand() }
+pub fn Pot.expect_breath(edit self, hour: Hour) { @plant.expect_breath(hour) }
 
 pub fn Pot.pass_hour(edit self, hour: Hour, weather: Weather, vent: Vent) {
   spec earlier = old @plant.past_weeks
-  spec own_air = air.air_at(hour, weather, vent, old @care.shade)
+  spec has_breath = old @plant.breath_hour == hour
+  spec own_air = air.air_at(hour, weather, vent, old @care.shade, has_breath: has_breath)
   spec gets_can = hour % 24 == 0 and is_due(old @care.watering, hour % 168 / 24)
   spec lived = (if gets_can { (old @plant).watered() } else { old @plant }).after_hour(own_air)
   proved require hour < calendar.hours_a_season
 
-  // The plant lives one hour in the air of its own shade, the window and the weather, after a
-  // canful if one is due. That hour is remembered, and only the oldest of 48 is forgotten.
+  // The plant lives one hour in the air of its own shade, the window, the weather and any breath,
+  // after a canful if one is due. That hour is remembered, and only the oldest of 48 is forgotten.
   claim @plant.carbon == lived.0.carbon and @plant.water == lived.0.water
   claim @recent == (old @recent)[if old @recent.size < 48 { 0 } else { 1 }..] + [lived.1]
   claim @recent.last() is some(latest)
     and latest.air == own_air
     and latest.pores == pores.decide(@plant.kind(), old @plant.water.reserve, own_air)
-  claim @care == old @care
+  claim @care == old @care and @plant.breath_hour == old @plant.breath_hour
 
   // It's the very hour that a trial would work out.
   claim {
@@ -116,8 +135,8 @@ pub fn Pot.pass_hour(edit self, hour: Hour, weather: Weather, vent: Vent) {
 
   // The tallies and the remembered hours keep up with the clock.
   claim if old @recent.size <= 48 { @recent.size == min(old @recent.size + 1, 48) }
-  claim if old @plant.this_week.fits_in(hour % 168) {
-    @plant.this_week.fits_in((hour + 1) % 168)
+  claim if (old @plant).fits_by(hour) {
+    @plant.fits_by(hour + 1)
       and every i in earlier.size..@plant.past_weeks.size { @plant.past_weeks[i].fits_in(168) }
   }
 
@@ -126,6 +145,8 @@ pub fn Pot.pass_hour(edit self, hour: Hour, weather: Weather, vent: Vent) {
       and old @recent.size <= 48 {
     @remembers_its_sugar(hour + 1)
   }
+
+  claim if (old self).remembers_one_breath_a_night(hour) { @remembers_one_breath_a_night(hour + 1) }
 
   @recent.push(tend(edit @plant, @care, hour, weather, vent))
   if @recent.size > hours_remembered { _ = @recent.remove(0) }
@@ -137,7 +158,8 @@ pub fn tend(edit plant: Plant, care: Care, hour: Hour, weather: Weather, vent: V
     plant.pour()
   }
 
-  reading = plant.live_hour(air.air_at(hour, weather, vent, care.shade))
+  has_breath = plant.gets_breath_in(hour)
+  reading = plant.live_hour(air.air_at(hour, weather, vent, care.shade, has_breath: has_breath))
   if (hour + 1) % calendar.hours_a_day == 0 { plant.end_day() }
   if (hour + 1) % calendar.hours_a_week == 0 {
     plant.end_week(Controls { watering: care.watering, shade: care.shade, vent })

@@ -23,7 +23,7 @@ pub type Trial {
   claim @first_hour < hours_a_season and @starts.size == 4
   claim every i, start in @starts { Int(start.plant.kind()) == i }
   claim every start in @starts { start.plant.past_weeks.size == @first_hour / 168 }
-  claim every start in @starts { start.plant.this_week.fits_in(@first_hour % 168) }
+  claim every start in @starts { start.plant.fits_by(@first_hour) }
   claim every start in @starts {
     every week in start.plant.past_weeks { week.fits_in(168) }
   }
@@ -35,7 +35,7 @@ pub fn Trial.new(first_hour: Hour, weather: Weather, vent: Vent, pots: [Pot]) ->
   proved require every i, pot in pots {
     Int(pot.plant.kind()) == i
       and pot.plant.past_weeks.size == first_hour / 168
-      and pot.plant.this_week.fits_in(first_hour % 168)
+      and pot.plant.fits_by(first_hour)
       and every week in pot.plant.past_weeks { week.fits_in(168) }
   }
 
@@ -60,13 +60,16 @@ pub spec fn Trial.reading_at(self, kind: Kind, hour: Hour) -> Reading {
 
 // Whether each hour keeps the rules about carbon, sugar and the store that a remembered one does,
 // begins where the one before it ended, and has its pores decided by the water that was then left.
+// Only the first can have a breath, which is one that was already on its way.
 spec fn Trial.keeps_the_rules(self, kind: Kind, hours: [Reading]) -> Bool {
   start = @start(kind)
   every i, reading in hours {
     reserve = if i == 0 { start.plant.water.reserve } else { hours[i - 1].reserve }
+    has_breath = i == 0 and start.plant.breath_hour == @first_hour
     reading.fits(kind)
       and reading.adds_up(kind)
-      and reading.air == air.air_at(@first_hour + i, @weather, @vent, start.care.shade)
+      and reading.air
+        == air.air_at(@first_hour + i, @weather, @vent, start.care.shade, has_breath: has_breath)
       and reading.pores == pores.decide(kind, reserve, reading.air)
       and (not reading.pores.is_open or reading.reserve >= 100)
       and (if i == 0 { reading.starts_from(start.plant) } else { reading.follows(hours[i - 1]) })
@@ -93,7 +96,7 @@ pub fn Trial.run(self, kind: Kind, until: Hour) -> (Plant, List<Reading>) {
     invariant @keeps_the_rules(kind, hours)
     invariant plant.kind() == kind and plant.past_weeks.size == hour / 168
     invariant plant.past_weeks[..@first_hour / 168] == start.plant.past_weeks
-    invariant plant.this_week.fits_in(hour % 168)
+    invariant plant.fits_by(hour) and plant.breath_hour == start.plant.breath_hour
     invariant plant.carbon.breathed <= 15 * hour
     invariant if hours.last() is some(latest) {
       latest.shows(plant) and (hour == @end() or latest.week_sugar == plant.this_week.sugar)
