@@ -112,7 +112,7 @@ test "the keys can't restart a season that's over" {
   tab = open_tab("/")
   for _ in 0..12 { tab.press("f") }
   ended = tab.screen()
-  for key in ["p", "d", "f", "t", "w"] { tab.press(key) }
+  for key in ["p", "d", "f", "t", "w", "b"] { tab.press(key) }
   wait(1m)
   expect tab.screen() == ended and time(tab) == "18:00 Season over"
 }

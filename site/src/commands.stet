@@ -4,7 +4,7 @@ import widgets/shortcuts { Command }
 import ./game
 import ./rules/kinds { Kind }
 
-pub type Action = play | twilight | finish_week | try_week | pour | select(Kind)
+pub type Action = play | twilight | finish_week | try_week | pour | breathe | select(Kind)
 
 pub const commands: List<Command<Action>> = [
   Command { id: :play, label: "Play or pause", keys: "p" },
@@ -12,6 +12,7 @@ pub const commands: List<Command<Action>> = [
   Command { id: :finish_week, label: "Finish the week", keys: "f" },
   Command { id: :try_week, label: "Try this week", keys: "t" },
   Command { id: :pour, label: "Water now", keys: "w" },
+  Command { id: :breathe, label: "Breathe on it", keys: "b" },
   Command { id: :select(:moonjar), label: "Moonjar", keys: "1" },
   Command { id: :select(:turncoat), label: "Turncoat", keys: "2" },
   Command { id: :select(:tippler), label: "Tippler", keys: "3" },
@@ -30,6 +31,7 @@ pub fn press(event: KeyEvent) {
     :finish_week => game.finish_week()
     :try_week => game.try_week()
     :pour => game.pour()
+    :breathe => game.breathe()
     :select(kind) => game.select(kind)
   }
 }

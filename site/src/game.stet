@@ -151,6 +151,11 @@ pub fn pour() {
   @saved.change(it => if not it.is_over() { it.pour(kind) })
 }
 
+pub fn breathe() {
+  kind = @selected
+  @saved.change(it => it.breathe_on(kind))
+}
+
 pub fn try_week() {
   attempt = @saved.change(it => it.try_week())
   if attempt == :season_over { return }

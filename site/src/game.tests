@@ -63,11 +63,34 @@ test "a tab that's behind does to the garden just what one that's up to date wou
   expect behind.stored(:local, "windowsill") == current.stored(:local, "windowsill")
 }
 
+test "a tab that's behind can't give a second breath, or one by day" {
+  tab = open_tab("/")
+  tab.click("Finish week")
+  before = tab.stored(:local, "windowsill")
+  for key in each("b", "bp", "d").chars { tab.press("{key}") }
+  wait(900ms)
+  after = tab.stored(:local, "windowsill")
+  tab.store(:local, "windowsill", before)
+  tab.store(:local, "windowsill", after, is_heard: false)
+  tab.click("Breathe on it")
+  expect tab.stored(:local, "windowsill") == after and after != before
+}
+
+test "a breath that's refused in one tab doesn't stop the clock in another" {
+  first = open_tab("/")
+  first.press("b")
+  open_tab("/").press("b")
+  wait(1700ms)
+  expect time(first) == "00:00 Week 1, night 2" and first.is_visible("36 of 72")
+}
+
 test "a tab that's behind neither pays twice for a trial nor misses a change to it" {
   (first, second, stale) = each(
     ("Try this week", "Try this week", 0),
     ("Try this week", "Linen", 1),
     ("Try this week", "Water now", 1),
+    ("Try this week", "Breathe on it", 1),
+    ("Breathe on it", "Try this week", 0),
     ("Try this week", "Wide", 4),
     ("Linen", "Try this week", 0),
     ("Finish week", "Try this week", 0),

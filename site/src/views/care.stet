@@ -2,6 +2,7 @@
 import icons { Icon }
 import ../game
 import ../rules/air { Shade, Vent }
+import ../rules/garden { Breath }
 import ../rules/pot { Watering }
 import ../rules/water { Water }
 import ./choice { Choice }
@@ -9,6 +10,7 @@ import ./choice { Choice }
 pub view Care() {
   live care = game.selected_pot.care
   live name = game.selected.title
+  live breath = game.garden.breath(game.selected)
 
   <fieldset class="care card" aria-label="Care" disabled={game.garden.is_over()}>
     <div>
@@ -26,6 +28,14 @@ pub view Care() {
         <button class="small" on.click={game.pour()}>"Water now"</button>
         <span class="soil" class.sodden={game.selected_pot.plant.water.is_sodden()}>
           {soil_text(game.selected_pot.plant.water)}
+        </span>
+      </p>
+      <p>
+        <button class="small" disabled={@breath != :available} on.click={game.breathe()}>
+          "Breathe on it"
+        </button>
+        <span class="breath-note" class.coming={@breath == :on_its_way}>
+          {breath_text(@breath)}
         </span>
       </p>
     </div>
@@ -61,6 +71,14 @@ fn can_text(watering: Watering) -> Text {
   last = nights.pop() else return "The can doesn't come."
   if nights.is_empty() { return "The can comes on night {last}." }
   "The can comes on nights {nights.join(", ")} and {last}."
+}
+
+table breath_text(breath: Breath) -> Str {
+  :available   => "Once a night."
+  :on_its_way  => "A breath is on its way."
+  :had_tonight => "It has had tonight's breath."
+  :not_by_day  => "Only at night, from 18:00."
+  :season_over => "The season is over."
 }
 
 fn soil_text(pot: Water) -> Str {

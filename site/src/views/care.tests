@@ -1,4 +1,4 @@
-import test_tabs { BrowserTab, css, open_tab }
+import test_tabs { BrowserTab, css, open_tab, wait }
 
 with test_tabs
 
@@ -76,4 +76,132 @@ test "a blind comes down in the pane behind its own plant" {
   tab.click("Gauze")
   expect tab.count(css(`[transform="translate(600 62)"] > .blind.gauze`)) == 1
   expect tab.attribute(css(".foliage .potted.thimble"), "transform") == "translate(700 280)"
+}
+
+fn paused_after(weeks: Int) -> BrowserTab {
+  tab = open_tab("/")
+  tab.click("Pause")
+  for _ in 0..weeks { tab.click("Finish week") }
+  tab
+}
+
+fn text(tab: BrowserTab, selector: Str) -> Text { tab.texts(css(selector)).join(" ") }
+fn store(tab: BrowserTab) -> Text { tab.texts(css(".gauges dd"))[0] }
+
+fn play_for(tab: BrowserTab, hours: Int) {
+  tab.click("Play")
+  wait(800ms * hours + 1ms)
+  tab.click("Pause")
+}
+
+// The keys of the plants whose button is available. Moonjar is chosen afterward.
+fn can_breathe_on(tab: BrowserTab) -> Text {
+  var keys = ""
+  for key in ["4", "3", "2", "1"] {
+    tab.press(key)
+    if not tab.is_disabled("Breathe on it") { keys = "{key}{keys}" }
+  }
+
+  keys
+}
+
+fn b_does_nothing(tab: BrowserTab) -> Bool {
+  before = (tab.screen(), tab.stored(:local, "windowsill"))
+  tab.press("b")
+  (tab.screen(), tab.stored(:local, "windowsill")) == before
+}
+
+test "a breath arrives in the next hour, and counts as carbon of the night" {
+  tab = paused_after(0)
+  expect text(tab, ".breath-note") == "Once a night."
+  tab.click("Breathe on it")
+  expect text(tab, ".time strong") == "22:00" and store(tab) == "20 of 72"
+  expect text(tab, ".breath-note") == "A breath is on its way."
+  tab.click("To dawn")
+  expect tab.texts(css(".gauges dd"))[..2] == ["66 of 72", "66%"]
+  expect text(tab, ".ledger").starts_with("126 carbon breathed in = 10 sugar")
+  tab.press("2")
+  expect text(tab, ".ledger").starts_with("96 carbon breathed in")
+
+  tab.press("1")
+  tab.click("Finish week")
+  expect text(tab, ".diary .week .plump:not(svg *)") == "Plump"
+  expect tab.texts(css(".diary .sugar b, .diary .by_day b")) == ["71", "0 of 426"]
+}
+
+test "no number of presses, reloads or tabs gives a second breath" {
+  tab = paused_after(0)
+  tab.press("b")
+  expect b_does_nothing(tab)
+  tab.reload()
+  expect b_does_nothing(tab)
+  second = open_tab("/")
+  expect text(second, ".breath-note") == "A breath is on its way." and b_does_nothing(second)
+
+  tab.click("To dawn")
+  expect store(tab) == "66 of 72" and text(tab, ".breath-note") == "Only at night, from 18:00."
+  expect can_breathe_on(tab) == "" and b_does_nothing(tab)
+  tab.click("To dusk")
+  expect can_breathe_on(tab) == "1234" and can_breathe_on(second) == "1234"
+}
+
+test "a breath can be given in the last hour of the night" {
+  tab = paused_after(0)
+  play_for(tab, 7)
+  expect text(tab, ".time strong") == "05:00" and store(tab) == "55 of 72"
+  tab.click("Breathe on it")
+  tab.click("To dawn")
+  expect store(tab) == "66 of 72"
+}
+
+test "a breath comes on top of the window as it is when the hour passes" {
+  tab = paused_after(0)
+  tab.click("Breathe on it")
+  tab.click("Shut")
+  play_for(tab, 1)
+  expect store(tab) == "29 of 72" and text(tab, ".breath-note") == "It has had tonight's breath."
+  expect can_breathe_on(tab) == "234" and b_does_nothing(tab)
+  tab.click("To dawn")
+  expect store(tab) == "50 of 72"
+}
+
+test "a breath that's given between weeks belongs to the coming night" {
+  (is_given, stored) = each((true, 42), (false, 36))
+  tab = paused_after(1)
+  tab.click("Shut")
+  for key in ["2", "1"] {
+    tab.press(key)
+    if is_given { tab.click("Breathe on it") }
+  }
+
+  tab.click("To dawn")
+  expect store(tab) == "{stored} of 72"
+  tab.press("2")
+  expect store(tab) == "{stored} of 48"
+}
+
+test "it takes all seven breaths to keep a shut-in Moonjar plump" {
+  (nights, verdict, sugar) = each((7, "Plump", "49"), (6, "Stunted", "48"), (0, "Stunted", "42"))
+  tab = paused_after(1)
+  tab.click("Shut")
+  tab.click("Gauze")
+  for night in 0..7 {
+    if night < nights { tab.click("Breathe on it") }
+    tab.click("To dawn")
+    tab.click("To dusk")
+  }
+
+  expect tab.texts(css(".verdict strong"))[0] == "Moonjar: {verdict}"
+  expect text(tab, ".diary .sugar b") == sugar
+}
+
+test "there are no breaths once the season is over, and a new one has all four" {
+  tab = paused_after(0)
+  tab.press("b")
+  for _ in 0..12 { tab.click("Finish week") }
+  expect text(tab, ".time strong") == "18:00" and text(tab, ".breath-note") == "The season is over."
+  expect can_breathe_on(tab) == "" and b_does_nothing(tab)
+  tab.click("Start over")
+  tab.click("Start a new season")
+  expect can_breathe_on(tab) == "1234"
 }

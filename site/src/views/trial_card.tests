@@ -210,3 +210,23 @@ test "the key and the week's own button close it too, but only in their tab" {
   wait(801ms)
   expect text(second, ".time strong") == "19:00" and verdicts(second).size == 4
 }
+
+test "a breath marks one plant, and the next trial counts it while it's on its way" {
+  tab = paused_after(0)
+  tab.click("Try this week")
+  tab.click("Breathe on it")
+  expect out_of_date(tab) == ["moonjar"] and figures(tab, "moonjar")[0] == "70"
+  tab.click("Try this week")
+  tried = figures(tab, "moonjar")
+  expect tried == ["71", "0", "0", "15", "0 of 426"]
+    and text(tab, ".trials-left") == "6 trials left"
+  expect tab.is_visible("A breath is on its way.")
+
+  // A breath that's refused marks nothing, and nor does the arrival of the one that was counted.
+  tab.press("b")
+  tab.click("To dawn")
+  tab.press("b")
+  expect out_of_date(tab).is_empty() and figures(tab, "moonjar") == tried
+  tab.click("Finish week")
+  expect tab.texts(css(".diary dd b")) == tried
+}
