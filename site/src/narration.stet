@@ -1,11 +1,13 @@
 // The words for what a plant did in an hour, or in a week.
-import ./rules/air { Air }
+import ./rules/air { Air, carbon_in_a_breath }
 import ./rules/kinds { Kind }
 import ./rules/plant { Reading }
 import ./rules/record { Week }
 
 pub fn describe_hour(reading: Reading) -> Text {
-  if reading.air.light == 0 {
+  if reading.air.has_breath {
+    "{about_pores(reading)} {about_breath(reading)}"
+  } else if reading.air.light == 0 {
     about_pores(reading)
   } else {
     "{about_pores(reading)} {about_light(reading)}"
@@ -25,6 +27,15 @@ fn about_pores(reading: Reading) -> Text {
     :too_cold => "The air is too cold, so its pores stay shut."
     :too_dry => "The air is too dry to risk on this much water, so its pores stay shut."
   }
+}
+
+// The window's carbon would have come anyway, so the breath is credited only with the rest.
+fn about_breath(reading: Reading) -> Text {
+  if not reading.pores.is_open { return "Your breath couldn't get in." }
+  gained = reading.stored - (reading.air.carbon - carbon_in_a_breath)
+  if gained <= 0 { return "There was no room for your breath." }
+  if gained == carbon_in_a_breath { return "Your breath brought {gained} of that carbon." }
+  "Only {gained} of your breath's {carbon_in_a_breath} would fit."
 }
 
 fn about_light(reading: Reading) -> Text {

@@ -102,3 +102,50 @@ test "each gauge's bar is filled as far as its figure says" {
     expect style.contains("--filled: {percent}%")
   }
 }
+
+test "the caption mentions a breath in its own hour only, also when looking back" {
+  tab = open_tab("/")
+  tab.click("Breathe on it")
+  expect not caption(tab).contains("breath")
+  watch(1)
+  told = "Its pores are open in the dark. It stored 11 carbon as acid, for 3 drops of water."
+    + " Your breath brought 6 of that carbon."
+  expect caption(tab) == told
+
+  tab.click("To dawn")
+  tab.reload()
+  tab.type("Look back", "-7")
+  expect tab.is_visible("22:00 to 23:00 · 16°C, damp air")
+  expect caption(tab) == told and gauges(tab)[0] == "31 of 72"
+  tab.type("Look back", "-6")
+  expect caption(tab)
+    == "Its pores are open in the dark. It stored 5 carbon as acid, for 3 drops of water."
+}
+
+test "the caption says how much of a breath a nearly full store had room for" {
+  // A Tippler holds 36. It has 20, and the window brings 5 an hour.
+  (hours, ending) = each(
+    (1, "Your breath brought 6 of that carbon."),
+    (2, "Only 1 of your breath's 6 would fit."),
+    (3, "There was no room for your breath."),
+    (4, "There was no room for your breath."),
+  )
+  tab = open_tab("/")
+  tab.press("3")
+  watch(hours)
+  tab.press("b")
+  watch(1)
+  expect caption(tab).ends_with(ending) and gauges(tab)[0] == "36 of 36"
+}
+
+test "the caption says when shut pores kept a breath out, in a trial and then for real" {
+  tab = open_tab("/")
+  for _ in 0..5 { tab.click("Finish week") }
+  for button in ["Wide", "Breathe on it", "Try this week"] { tab.click(button) }
+  told = "The air is too cold, so its pores stay shut. Your breath couldn't get in."
+  tab.type("Hour of the trial", "0")
+  expect caption(tab) == told
+  tab.click("Play")
+  watch(1)
+  expect caption(tab) == told and gauges(tab)[0] == "0 of 72"
+}
