@@ -92,6 +92,14 @@ test "the guide explains trials, and lists their key" {
   expect tab.has_text(css(".guide .trials"), "You have 8 trials a season.")
 }
 
+test "the guide explains breaths, and lists their key" {
+  tab = open_tab("/")
+  tab.click("How it works")
+  expect tab.is_visible("Breathing on a plant")
+    and tab.has_text(css(".guide .keys"), "Breathe on it")
+  expect tab.has_text(css(".guide .breaths"), "6 carbon, on top of what the window brings")
+}
+
 test "the keys do what the guide says" {
   tab = open_tab("/")
   tab.press("p")
@@ -138,4 +146,22 @@ test "an open trial fits them too, and comes into sight" {
     expect 0.0 <= tab.bounding_box(css(".trial h2")).y < 600.0
     tab.click("Close trial")
   }
+}
+
+test "the words beside a breath's button move nothing as they change, and the keys still work" {
+  tab = open_tab("/")
+  tab.click("Pause")
+  tab.resize(each(340, 390, 1000, 1400), 800)
+  sizes = care_sizes(tab)
+  tab.click("Breathe on it")
+  expect tab.is_visible("A breath is on its way.") and care_sizes(tab) == sizes
+  tab.press("p")
+  wait(900ms)
+  expect tab.is_visible("It's had one tonight.") and care_sizes(tab) == sizes
+  tab.press("d")
+  expect tab.is_visible("Only at night.") and care_sizes(tab) == sizes
+}
+
+fn care_sizes(tab: BrowserTab) -> List<F64> {
+  [tab.bounding_box(css(".care")).height, tab.bounding_box(css(".care > :first-child")).width]
 }

@@ -76,8 +76,8 @@ fn can_text(watering: Watering) -> Text {
 table breath_text(breath: Breath) -> Str {
   :available   => "Once a night."
   :on_its_way  => "A breath is on its way."
-  :had_tonight => "It has had tonight's breath."
-  :not_by_day  => "Only at night, from 18:00."
+  :had_tonight => "It's had one tonight."
+  :not_by_day  => "Only at night."
   :season_over => "The season is over."
 }
 

@@ -139,7 +139,7 @@ test "no number of presses, reloads or tabs gives a second breath" {
   expect text(second, ".breath-note") == "A breath is on its way." and b_does_nothing(second)
 
   tab.click("To dawn")
-  expect store(tab) == "66 of 72" and text(tab, ".breath-note") == "Only at night, from 18:00."
+  expect store(tab) == "66 of 72" and text(tab, ".breath-note") == "Only at night."
   expect can_breathe_on(tab) == "" and b_does_nothing(tab)
   tab.click("To dusk")
   expect can_breathe_on(tab) == "1234" and can_breathe_on(second) == "1234"
@@ -159,7 +159,7 @@ test "a breath comes on top of the window as it is when the hour passes" {
   tab.click("Breathe on it")
   tab.click("Shut")
   play_for(tab, 1)
-  expect store(tab) == "29 of 72" and text(tab, ".breath-note") == "It has had tonight's breath."
+  expect store(tab) == "29 of 72" and text(tab, ".breath-note") == "It's had one tonight."
   expect can_breathe_on(tab) == "234" and b_does_nothing(tab)
   tab.click("To dawn")
   expect store(tab) == "50 of 72"

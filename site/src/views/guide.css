@@ -11,5 +11,5 @@ p { margin: 0; font-size: 0.9rem; line-height: 1.5; color: var(--muted-foregroun
 ul { margin-top: 0.5rem; row-gap: 0.5rem }
 li { display: grid; grid-template-columns: 2.2rem 1fr; align-items: center; gap: 0.5rem; margin: 0; font-size: 0.85rem; line-height: 1.35; color: var(--muted-foreground) }
 strong { display: block; color: var(--growth) }
-.trials { row-gap: 0.6rem }
+.breaths, .trials { row-gap: 0.6rem }
 .keys { display: block; columns: 2; column-gap: 2.5rem; font-size: 0.85rem }

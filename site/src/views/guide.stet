@@ -4,6 +4,7 @@ import widgets/dialog
 import widgets/shortcuts
 
 import ../commands
+import ../rules/air { carbon_in_a_breath }
 import ../rules/garden { trials_a_season }
 import ../rules/plant { weeks_to_flower }
 import ../rules/record { Growth }
@@ -58,13 +59,25 @@ pub view Guide(on.close) {
         </li>
       }
     </ul>
+    <h3>"Breathing on a plant"</h3>
+    <div class="cycle breaths">
+      <p>
+        "“Breathe on it” offers the chosen plant {carbon_in_a_breath} carbon, on top of what the window brings. It arrives in the next hour that passes, and costs no water."
+      </p>
+      <p>
+        "Like any carbon, it needs open pores and room in the store. What the plant can't take in that hour is lost."
+      </p>
+      <p>
+        "Each plant can have one breath a night, while the clock says 18:00 to 05:00. An unused one isn't carried over."
+      </p>
+    </div>
     <h3>"Trying a week"</h3>
     <div class="cycle trials">
       <p>
         "“Try this week” shows how the week would end for all four if the controls stayed as they stand. No time passes, and no plant is touched. Move across its chart to see any hour in the cutaway."
       </p>
       <p>
-        "A result goes out of date when you change that plant's watering or shade, water it by hand, or move the window. Putting a control back before an hour has passed undoes that change's mark."
+        "A result goes out of date when you change that plant's watering or shade, water it by hand, breathe on it, or move the window. Putting a control back before an hour has passed undoes that change's mark."
       </p>
       <p>
         "You have {trials_a_season} trials a season. The latest is kept until its week ends, and reopening it is free. So is trying again while none of its results is out of date."
