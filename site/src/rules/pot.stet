@@ -168,6 +168,28 @@ pub fn tend(edit plant: Plant, care: Care, hour: Hour, weather: Weather, vent: V
   reading
 }
 
+// Beside the same hour without it, a breath changes nothing but the carbon that's stored. That's 6
+// more if the pores are open and there's room, and is never less.
+pub proof fn a_breath_brings_only_carbon(
+  plant: Plant,
+  hour: Hour,
+  weather: Weather,
+  vent: Vent,
+  shade: Shade,
+) {
+  require hour % 24 < 12
+
+  spec plain = plant.after_hour(air.air_at(hour, weather, vent, shade))
+  spec given = plant.after_hour(air.air_at(hour, weather, vent, shade, has_breath: true))
+  spec room = plant.kind().capacity - plain.0.carbon.acid
+  spec gained = if plain.1.pores.is_open { min(6, room) } else { 0 }
+  claim given.1.pores == plain.1.pores and given.0.water == plain.0.water
+  claim given.0.carbon.acid == plain.0.carbon.acid + gained
+  claim given.0.carbon.breathed == plain.0.carbon.breathed + gained
+  claim given.0.this_week
+    == Week { ..plain.0.this_week, night_carbon: plain.0.this_week.night_carbon + gained }
+}
+
 // For claims, which can't call a method that edits.
 pub fn Pot.after_hour(take self, hour: Hour, weather: Weather, vent: Vent) -> Pot {
   proved require hour < calendar.hours_a_season

@@ -89,6 +89,7 @@ pub fn Trial.run(self, kind: Kind, until: Hour) -> (Plant, List<Reading>) {
   claim never panics
 
   start = @start(kind)
+  prove start.plant.carbon.breathed <= 15 * @first_hour
   var plant = copy start.plant, hours = List<Reading>()
   for hour in @first_hour..until {
     invariant plant == @plant_at(kind, hour) and hours.size == hour - @first_hour
@@ -104,6 +105,8 @@ pub fn Trial.run(self, kind: Kind, until: Hour) -> (Plant, List<Reading>) {
       plant == start.plant
     }
 
+    prove plant.this_week.fits_in(hour % 168)
+    prove plant.carbon.breathed <= 15 * hour
     hours.push(pot.tend(edit plant, start.care, hour, @weather, @vent))
   }
 
