@@ -528,3 +528,20 @@ test "a saved garden is refused if its breaths disagree with its hours" {
   )
   expect not opens_with(garden, honest, forged)
 }
+
+test "a season with every breath given opens as it was at each dusk and each hour after" {
+  var garden = Garden(first_forecast)
+  garden.set_vent(:wide)
+  while not garden.is_over() {
+    for kind in Kind.all { garden.breathe_on(kind) }
+    garden.pass_hour()
+    if garden.hour % 24 <= 1 {
+      expect json.try_decode<Garden>(json.encode(garden)) == garden
+    }
+  }
+
+  // It was offered one in every hour, and the last two nights each had just the first.
+  for pot in garden.pots {
+    expect List.filled_by(48, i => i).filter(i => pot.recent[i].air.has_breath) == [0, 24]
+  }
+}

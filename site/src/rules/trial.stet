@@ -89,6 +89,8 @@ pub fn Trial.run(self, kind: Kind, until: Hour) -> (Plant, List<Reading>) {
   claim never panics
 
   start = @start(kind)
+
+  // Each week's carbon is limited, so neither its tallies nor the total can overflow.
   prove start.plant.carbon.breathed <= 15 * @first_hour
   var plant = copy start.plant, hours = List<Reading>()
   for hour in @first_hour..until {
