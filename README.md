@@ -64,7 +64,8 @@ It's written in Stet, whose pages are experimental. It has only been tried in Ch
   plump, or give themselves their trials back.
 - **Saves are in the browser's ordinary storage.** A browser that's killed can lose its last minute
   of them, which may be several weeks. A tab that's still running the page from before trials drops
-  the trial and its count when it saves.
+  the trial and its count when it saves. One from before breaths forgets who has had tonight's, and
+  can't read a save from the first few hours of a week that began with a breath.
 
 ## The rules that it keeps
 
@@ -78,15 +79,18 @@ These are **proved**, for every input.
 | An hour with open pores never costs a plant the last tenth of its water. | plant.stet |
 | Carbon comes in only through open pores, and no faster than the air offers it. The store never falls in the dark or rises in the light, and no sugar is made in the dark. | plant.stet |
 | Each unit of light takes one unit from the store while it lasts, and then from the air if the plant is breathing by day. Every six become a sugar at once. | plant.stet |
-| In each hour of the garden, every plant lives one hour in the air of its own shade, the window and that week's weather. | pot.stet, garden.stet |
+| In each hour of the garden, every plant lives one hour in the air of its own shade, the window, that week's weather and any breath that was on its way. | pot.stet, garden.stet |
 | The last 48 hours are remembered as they were lived. Each keeps the rules about carbon and begins where the one before ended, and the latest has the plant's own store and water. | plant.stet, pot.stet, garden.stet |
 | A plant has a record of every week that has ended. No hour, skip, pour, or change of care or of the window rewrites it. | garden.stet |
 | Each hour adds just what happened in it to the week's tallies, and carbon counts as the night's if it came in the dark. All the weeks add up to the carbon that the plant has breathed, and to the sugar that it has made. | plant.stet, pot.stet |
 | A week is parched, floppy, soggy, scorched or stunted just when that's the first of those limits that its tallies break, and otherwise it's plump. A plant flowers just when it has nine plump weeks. | record.stet, plant.stet |
 | Every week that isn't plump gets a note. Any advice in it can be followed from where the controls stood as the week ended, and answers trouble that the week had. It's never more light or less water for a scorched plant, more shade for a stunted one, more water for a soggy or floppy one, or a wider window after frost or dry night air has shut its pores for twelve hours. | advice.stet, pot.stet |
 | A pour or a change of care touches only its own pot. A skip stops at the hour that was asked for, or at the season's end. Passing time never panics. | garden.stet |
+| A plant can be breathed on just when it's night, the season isn't over, and it hasn't had that night's breath. Otherwise trying to changes nothing. Nothing else that's done to a garden brings a breath, and no plant has two hours with one in the same night. | garden.stet, pot.stet |
+| Giving a breath passes no time and touches no other plant. It's in the air of the next hour to pass, and of no other. | garden.stet, air.stet |
+| Beside the same hour without it, a breath stores 6 more carbon, or as much more as there's room for, or none if the pores are shut. That counts as the night's, and the pores, the water and the other tallies are the same. | pot.stet |
 | While a result isn't out of date, each hour that its plant lives is the very hour that the trial has, and the week goes into the record as the trial has it. Passing time leaves it current. | garden.stet, trial.stet |
-| A result is out of date while its controls differ from those that were tried, and for good once its plant has been watered by hand or has lived an hour under other controls. Nothing else that's done to a garden marks it. | garden.stet |
+| A result is out of date while its controls differ from those that were tried, and for good once its plant has been watered by hand, has been breathed on, or has lived an hour under other controls. Nothing else that's done to a garden marks it. | garden.stet |
 | Trying changes no plant and no record, and passes no time. A new trial costs one of the garden's eight, and is made just when one is left, the season isn't over, and there aren't four current results. Nothing gives one back, or changes a trial before its week ends. | garden.stet |
 | Every hour of a trial keeps the rules about carbon and the store, begins where the one before ended, adds just its own sugar to the week's, and has its pores decided by the plant's water and its own air. | trial.stet |
 | A trial says that a plant would flower just when that would be its ninth plump week, and that it would lose its chance just when that would be its fourth bad one. | trial.stet |
@@ -108,6 +112,8 @@ says so, and shows a new season with its clock stopped, which replaces the save 
   one, to the plant's store and its week's sugar. The latest has the plant's water.
 - The record adds up to the plant's carbon and sugar. No week made sugar before the carbon for it
   came in, or counted more than its hours allow.
+- No plant remembers two breaths in a night, one by day, or one that it could be given again. None
+  is due later than the next hour.
 - No more than eight trials have been used. One that's kept has been paid for, and is of this week,
   with its weather and after its record.
 
@@ -118,7 +124,8 @@ don't lead to a plant as it is now, that plant's result is shown as out of date.
 
 These are **only tested**.
 
-- How the weather, the window and the shade make the air, apart from there being light just by day.
+- How the weather, the window and the shade make the air, apart from there being light just by day,
+  and how much carbon the night's air has.
 - When the can comes round, and how fast water moves.
 - That a skip ends exactly as watching each of its hours would.
 - The balance. A careful gardener can flower all four in the three seasons that are tried, and no one
@@ -129,6 +136,10 @@ These are **only tested**.
 - Everything that's drawn or said, the controls, and that a saved garden opens as it was left.
 - That opening the page changes no save, and that one tab's controls don't undo another's.
 - That tabs share one trial and one count, and that a new season or an older save has eight.
+- That starting the clock closes a trial.
+- That tabs and reloads share each plant's one breath, and that a new season or an older save has
+  all four to give.
+- That a season without breaths goes as it did before there were any. Two are compared, hour for hour.
 
 ## Choices that the brief and the tickets left open
 
@@ -145,6 +156,10 @@ These are **only tested**.
   that when another plant is chosen.
 - Watering by hand marks a result even if the pot was too full to take any. An hour under another
   shade marks it for good even at night, when the shade made no difference.
+- A breath doesn't open shut pores or wait for them, since carbon comes in only through open ones. It
+  can still be given then, or to a full store, and it marks a trial's result even if it's all lost.
+- When a store has room for only part of an hour's carbon, the caption counts the window's first.
+- Advice takes no account of breaths, and never suggests one.
 - Only one season is kept, so the page asks before it starts another, even once this one is over.
 - A season opens on its second night, so that there's a rhythm to see. The first season's weather
   is always the same, and later ones shuffle its weeks.
