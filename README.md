@@ -69,53 +69,65 @@ It's written in Stet, whose pages are experimental. It has only been tried in Ch
 
 ## The rules that it keeps
 
-These are **proved**, for every input.
+These are **proved** of the garden's rules, for every input. The gaps that they share come after the
+table. A week's *tallies* are its running counts, such as its sugar and its thirsty hours.
 
 | Rule | Where, in site/src/rules |
 |-|-|
 | A plant never has more sugar than a sixth of the carbon that it has breathed in. Each whole unit is in the store, in a sugar, or among the fewer than six that are waiting to make one. | carbon.stet |
 | A leaf's store never exceeds its capacity or falls below empty. Breathing at night, it takes all that the air offers until it's full. | carbon.stet, plant.stet |
-| Each hour, a plant's pores are decided by its kind, its own water reserve and the air at its leaves, and by nothing else. They open just when it isn't thirsty, the air isn't too cold or too dry for that reserve, and it's dark. A switching kind with plenty of water needs it to be light instead. When they stay shut, the reason that's given is the true one. | pores.stet, plant.stet |
+| Each hour, a plant's pores are decided by its kind, its own water reserve and the air at its leaves, and by nothing else. They open just when it's dark, the plant isn't thirsty, and the air isn't too cold or too dry for the water that it has. Turncoat and Tippler, given plenty of water, open in the light instead. Shut pores are put down to their true cause. | pores.stet, plant.stet |
 | An hour with open pores never costs a plant the last tenth of its water. | plant.stet |
 | Carbon comes in only through open pores, and no faster than the air offers it. The store never falls in the dark or rises in the light, and no sugar is made in the dark. | plant.stet |
-| Each unit of light takes one unit from the store while it lasts, and then from the air if the plant is breathing by day. Every six become a sugar at once. | plant.stet |
-| In each hour of the garden, every plant lives one hour in the air of its own shade, the window, that week's weather and any breath that was on its way. | pot.stet, garden.stet |
-| The last 48 hours are remembered as they were lived. Each keeps the rules about carbon and begins where the one before ended, and the latest has the plant's own store and water. | plant.stet, pot.stet, garden.stet |
-| A plant has a record of every week that has ended. No hour, skip, pour, or change of care or of the window rewrites it. | garden.stet |
+| Each unit of light takes one unit of carbon from the store while that lasts, and then from the air if the plant is breathing by day. Every six become a sugar at once. | plant.stet |
+| When an hour passes, every plant lives it, under its own shade, the window, that week's weather and any breath that was on its way. | pot.stet, garden.stet |
+| The last 48 hours are remembered as they were lived. Each keeps the rules about carbon and begins where the one before ended, and the latest matches the plant's store and water. | plant.stet, pot.stet, garden.stet |
+| A plant has a record of every week that has ended, and nothing that's done during the season rewrites it. | garden.stet |
 | Each hour adds just what happened in it to the week's tallies, and carbon counts as the night's if it came in the dark. All the weeks add up to the carbon that the plant has breathed, and to the sugar that it has made. | plant.stet, pot.stet |
-| A week is parched, floppy, soggy, scorched or stunted just when that's the first of those limits that its tallies break, and otherwise it's plump. A plant flowers just when it has nine plump weeks. | record.stet, plant.stet |
-| Every week that isn't plump gets a note. Any advice in it can be followed from where the controls stood as the week ended, and answers trouble that the week had. It's never more light or less water for a scorched plant, more shade for a stunted one, more water for a soggy or floppy one, or a wider window after frost or dry night air has shut its pores for twelve hours. | advice.stet, pot.stet |
-| A pour or a change of care touches only its own pot. A skip stops at the hour that was asked for, or at the season's end. Passing time never panics. | garden.stet |
-| A plant can be breathed on just when it's night, the season isn't over, and it hasn't had that night's breath. Otherwise trying to changes nothing. Nothing else that's done to a garden brings a breath, and no plant has two hours with one in the same night. | garden.stet, pot.stet |
+| A week's verdict is the first of these that its tallies show: parched, floppy, soggy, scorched or stunted. With none, it's plump. A plant flowers just when it has nine or more plump weeks. | record.stet, plant.stet |
+| A plump week has no gauge on the wrong side of its limit. In any other week, the gauge that goes with its verdict is on the wrong side. | limits.stet |
+| Every week that isn't plump gets a note, which may be just "It was still recovering." Any advice in it can be followed from where the controls stood as the week ended, if the week recorded them. | advice.stet, pot.stet |
+| Advice answers trouble that the week had, so it's never more light or less water for a scorched plant, more shade for a stunted one, or more water for a soggy or floppy one. Nor is it a wider window after frost or dry night air has shut the pores for twelve hours. That following it helps isn't proved, and sometimes it doesn't (see Limits). | advice.stet |
+| Watering a plant by hand, or changing its watering or shade, touches no other plant. | garden.stet |
+| A skip stops at the hour that was asked for, or at the season's end. Working out the hours never crashes. | garden.stet |
+| A plant can be breathed on just when it's night, the season isn't over, and it hasn't had that night's breath. Otherwise trying to changes nothing. Nothing else brings a breath, and no plant gets two in a night. | garden.stet, pot.stet |
 | Giving a breath passes no time and touches no other plant. It's in the air of the next hour to pass, and of no other. | garden.stet, air.stet |
-| Beside the same hour without it, a breath stores 6 more carbon, or as much more as there's room for, or none if the pores are shut. That counts as the night's, and the pores, the water and the other tallies are the same. | pot.stet |
-| While a result isn't out of date, each hour that its plant lives is the very hour that the trial has, and the week goes into the record as the trial has it. Passing time leaves it current. | garden.stet, trial.stet |
-| A result is out of date while its controls differ from those that were tried, and for good once its plant has been watered by hand, has been breathed on, or has lived an hour under other controls. Nothing else that's done to a garden marks it. | garden.stet |
-| Trying changes no plant and no record, and passes no time. A new trial costs one of the garden's eight, and is made just when one is left, the season isn't over, and there aren't four current results. Nothing gives one back, or changes a trial before its week ends. | garden.stet |
-| Every hour of a trial keeps the rules about carbon and the store, begins where the one before ended, adds just its own sugar to the week's, and has its pores decided by the plant's water and its own air. | trial.stet |
+| A breath adds 6 carbon to what its hour would have stored, or as much as there's room for, or none if the pores are shut. That counts as the night's carbon. The pores, the water and the other tallies are as they would have been. | pot.stet |
+| A trial's result comes true unless it goes out of date: the plant lives each hour as it did in the trial, and the same week goes into its record. | garden.stet, trial.stet |
+| A result is out of date while its controls differ from those that were tried. It's out of date for good once its plant has been watered by hand, has been breathed on, or has lived an hour under other controls. Nothing else puts it out of date. | garden.stet |
+| Trying a week changes no plant and no record, and passes no time. A new trial costs one of the eight. It's made just when one is left, the season isn't over, and there aren't already four current results. Nothing gives one back. The latest stays as it is until its week ends, or another is made. | garden.stet |
+| A trial's hours keep the same rules about carbon, the store and the pores as real ones. Each begins where the one before ended, and adds just its own sugar to the week's. | trial.stet |
 | A trial says that a plant would flower just when that would be its ninth plump week, and that it would lose its chance just when that would be its fourth bad one. | trial.stet |
-| A plump week has no gauge on the wrong side of its limit, and any other week has the one that its verdict names. | limits.stet |
 
-Two things are proved of the page itself, under Stet's experimental model of pages. No button or key
-calls `start_season`, which replaces the plants, until the gardener has said yes (app.stet). And no
-index, sum or contract in game.stet can fail.
+The proofs leave these gaps.
 
-Otherwise the proofs stop at the `Garden`, and say nothing of what the page does with it. They take
-the air, the can's nights and what an hour costs in water from the same code that the garden uses. A
-week that an older version of the page saved doesn't know its controls, so they may not allow its
-advice.
+- **What an hour does is proved of one hour by itself.** The page moves time by skips, and even Play
+  is a skip of one hour. That a skip does nothing but pass its hours is only tested. So a mistake
+  there could water a plant, or put a result out of date, and no proof would notice.
+- **They're about one garden, and not the page around it.** They don't cover what's drawn or said,
+  saving, or two tabs.
+- **They take the game's numbers as given:** each kind's figures, the air, the can's nights, and what
+  an hour costs in water.
+
+Two things are proved of the page itself, under Stet's experimental model of pages.
+
+- The code that starts a new season runs only after the gardener has said yes (app.stet). That no
+  other button replaces the plants isn't proved.
+- No index, sum or contract can fail in game.stet, which holds the page's state. That doesn't cover
+  the code that draws it.
 
 These are **checked whenever a saved garden is read**. If one fails, the garden is refused. The page
-says so, and shows a new season with its clock stopped, which replaces the save once it's played.
+says so, and shows a new season with its clock stopped. Any change to that season, even trying a
+week, replaces the save without asking.
 
 - Each plant and each remembered hour keeps the rules about carbon, and those hours lead, one by
   one, to the plant's store and its week's sugar. The latest has the plant's water.
 - The record adds up to the plant's carbon and sugar. No week made sugar before the carbon for it
   came in, or counted more than its hours allow.
-- No plant remembers two breaths in a night, one by day, or one that it could be given again. None
-  is due later than the next hour.
-- No more than eight trials have been used. One that's kept has been paid for, and is of this week,
-  with its weather and after its record.
+- In the hours that it remembers, no plant had a breath by day or two in a night, and one that has
+  had tonight's can't have another. No breath is due later than the next hour.
+- No more than eight trials have been used. One that's kept has been counted, and has this week's
+  weather and the plants' own records.
 
 The season isn't played again, so an edit that keeps all of that true is believed, such as one to an
 hour's temperature, or one that moves some of a week's carbon from night to day. A
@@ -124,17 +136,19 @@ don't lead to a plant as it is now, that plant's result is shown as out of date.
 
 These are **only tested**.
 
-- How the weather, the window and the shade make the air, apart from there being light just by day,
-  and how much carbon the night's air has.
+- How the weather, the window and the shade make the air. All that's proved is that there's light
+  just by day, and that the night's carbon is the window's plus any breath's.
 - When the can comes round, and how fast water moves.
 - That a skip ends exactly as watching each of its hours would.
 - The balance. A careful gardener can flower all four in the three seasons that are tried, and no one
   routine for all four does so in the first season. Plenty of water makes the switching kinds fast
   and floppy.
-- Which cure a scorched or stunted week gets, when several would answer its trouble.
+- Which cure a scorched or stunted week gets, and that a plant that's short of air is told to open
+  the window.
 - That watering "4 times" ends any thirst.
 - Everything that's drawn or said, the controls, and that a saved garden opens as it was left.
-- That opening the page changes no save, and that one tab's controls don't undo another's.
+- That opening the page changes no save, and that one tab's controls don't undo another's. If two
+  tabs save at the same moment, though, one's change can be lost (see REVIEWS.md).
 - That tabs share one trial and one count, and that a new season or an older save has eight.
 - That starting the clock closes a trial.
 - That tabs and reloads share each plant's one breath, and that a new season or an older save has
