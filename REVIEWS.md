@@ -59,3 +59,64 @@ All of it was on the built page in Chromium, except where it says otherwise.
 
 README.md's other limits: an edited save did turn a scorched week plump, which harms nobody else. I
 didn't kill a browser, or try advice on a week from before controls were recorded.
+
+## 2027-01-09, a second review, of 5411fe1
+
+Two more bugs, both small, and both in one tab. No proved rule broke. The code hasn't changed since
+the review above, so its bugs stand, and I didn't try them again.
+
+### What I tried
+
+All of it was in Chromium, except the last item. Touch was emulated.
+
+- The drawings, through 23 seasons of random and careful play on the release build, against a separate
+  model. In 7,343 looks at past and tried hours, the cutaway's dots, rays and pores and both charts
+  always agreed. So did the leaves, flowers, tips and picked weeks. I read each form of caption and note.
+- Taps and swipes, 18 window sizes, forced colors, and the sliders by mouse and keys in turn. Nothing
+  overflowed at 320 pixels or wider.
+- Saves from three older builds, back to the first, which all opened as they were left. A killed
+  browser, storage cleared while the page was open, a hidden tab, and six weeks of play at "Fast".
+- In the model alone, 300 shuffled seasons. All four plants could be plump every week in each.
+
+### Bugs
+
+**1. A plant is told "Keep the frost out." when the frost is already kept out.**
+
+- Input: on a new page, finish five weeks and set the window "Wide". Press d six times, for three
+  nights of frost. Set it "Ajar", and try the week or finish it.
+- Right answer: Moonjar's note is "It was still recovering." README.md says that advice goes by the
+  controls at the week's end, and gives that note when every cure is already in place. This one is: the
+  forecast warns only of a wide window, and with it ajar the air is 8°C and all four breathe.
+- What it did: all four were told "Keep the frost out." Moonjar's note has that just above "It ended
+  with … window Ajar." The only way to follow it is to shut the window, and doing so at the trial takes
+  Moonjar from Stunted with 40 sugar to Scorched with 24.
+
+**2. On a phone, scrolling past the two-day chart stops the clock, and puts the cutaway in the past.**
+
+- Input: on a new page at 390 pixels, with the clock playing, scroll down toward the record by a
+  straight upward swipe that starts on the chart, two thirds of the way across.
+- Right answer: the page scrolls and nothing else changes, as when the swipe starts on the gauges just
+  above. README.md and the page both say to drag *across* the chart to look back.
+- What it did: the page scrolled, but the clock stopped at 22:00 and stayed stopped. The cutaway and its
+  gauges went back to the last dawn, with 60 of 72 in a store that had 20, and "Back to now" appeared.
+  The clock stopped on all five tries. Nothing is lost.
+
+### For the owner to decide
+
+- **Should a shut window be blamed in a week that also had frost?** Finish five weeks, set the window
+  "Wide", press d twice, shut it and finish the week. Moonjar is Stunted with 36 sugar, and "It was still
+  recovering." But the shut window did that: with it ajar, the week is Plump with 60. A claim rules out
+  advising a wider window after twelve hours of frost, so this looks deliberate.
+- **Should a plump week's note count the carbon taken by day?** On a new page, give Tippler "Gauze" and
+  "Twice", and finish the week. The note says "It stored 180 carbon by night and made 42 sugar", which
+  seems to break the rule of six to a sugar. The other 73 are only in the gauge below it.
+- **Should the clock wait while its tab is hidden?** A first visit that's opened in a background tab
+  plays unseen, and was at day 4 after a minute. Chromium then slows it to about an hour a minute. Left
+  alone, week 1 scorches Tippler and Thimble.
+- **Should a tap explain a week of the forecast?** On a phone it's only icons, and neither a tap nor a
+  long press shows the tip that a mouse gets.
+
+Two limits that the owner has already accepted, and that the review above didn't try, are as README.md
+says. A browser that was killed 30 seconds after reaching week 7 came back at week 2, with five spent
+trials given back and no warning. And a week from the first build was told "Give it more light" though
+it ended with no shade.
