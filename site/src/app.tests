@@ -29,6 +29,17 @@ test "the clock skips to dawn, to dusk and to the end of the week" {
   expect time(tab) == "18:00 Week 2, night 1"
 }
 
+test "a double click finishes one week, and a click a second later finishes another" {
+  tab = open_tab("/")
+  tab.click("Pause")
+  tab.double_click("Finish week")
+  expect time(tab) == "18:00 Week 2, night 1"
+  expect tab.attribute(css(".verdicts"), "aria-label") == "How week 1 went"
+  wait(1s)
+  tab.click("Finish week")
+  expect time(tab) == "18:00 Week 3, night 1"
+}
+
 test "the clock waits at the end of a week until it's started again" {
   tab = open_tab("/")
   wait(10m)
