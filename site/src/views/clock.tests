@@ -1,0 +1,60 @@
+import test_tabs { BrowserTab, css, open_tab, wait }
+
+with test_tabs
+
+fn weeks_ended(tab: BrowserTab) -> Int { tab.count(css(".forecast .past")) }
+
+// What a person may mean as one press.
+type Burst = double_click | double_tap | slow_double_tap | triple_tap
+
+fn press_in_a_burst(tab: BrowserTab, target: Str, burst: Burst) {
+  if burst == :double_click { return tab.double_click(target) }
+  for _ in 0..(if burst == :triple_tap { 3 } else { 2 }) {
+    tab.tap(target)
+    wait(if burst == :double_tap { 100ms } else { 450ms })
+  }
+}
+
+test "no burst of presses on any of the clock's buttons ends more than one week" {
+  (burst, is_nearly_over) = (each(Burst.all), each(false, true))
+  tab = open_tab("/")
+  tab.click("Pause")
+  for place in 1..=tab.count(css(".clock > button")) {
+    if is_nearly_over {
+      while not tab.is_visible("Week {weeks_ended(tab) + 1}, day 7") { tab.press("d") }
+    }
+
+    before = weeks_ended(tab)
+    press_in_a_burst(tab, css(".clock > button:nth-of-type({place})"), burst)
+    expect weeks_ended(tab) <= before + 1
+    wait(1s)
+  }
+}
+
+type Press = click | tap | burst(Burst) | enter | shortcut
+
+fn press_finish(tab: BrowserTab, press: Press) {
+  match press {
+    :click => tab.click("Finish week")
+    :tap => tab.tap("Finish week")
+    :burst(burst) => press_in_a_burst(tab, "Finish week", burst)
+    :enter => tab.press_in("Finish week", "enter")
+    :shortcut => tab.press("f")
+  }
+}
+
+test "presses a second apart each finish one week, and keys do so however quick they are" {
+  presses: List<Press> = [
+    :click, :tap, :burst(:double_click), :burst(:double_tap), :enter, :shortcut,
+  ]
+  first = each(presses)
+  tab = open_tab("/")
+  tab.click("Pause")
+  for i, second in presses {
+    wait(1s)
+    press_finish(tab, first)
+    if second is not (:enter | :shortcut) { wait(1s) }
+    press_finish(tab, second)
+    expect weeks_ended(tab) == 2 * (i + 1)
+  }
+}
