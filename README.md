@@ -8,7 +8,8 @@ flowers.
 - **Pick a plant** to see a cutaway of its leaf, where each dot is one unit of carbon. Drag across
   the chart below it to look back through two days.
 - **Play, or skip ahead.** The clock waits at the end of each week, with a verdict on each plant and
-  the weather to come.
+  the weather to come. A double click on "Finish week" finishes one week, and so do taps less than
+  half a second apart. Every press of a key counts.
 - **Read the rosette.** Every week grows five leaves, which stay plump, stunted, scorched, floppy,
   soggy or parched for good. Press a week in the record to pick out its leaves, and to see
   its five gauges and the controls that it ended with.
