@@ -1,5 +1,5 @@
 import json
-import test_tabs { BrowserTab, css, open_tab, wait }
+import test_tabs { BrowserTab, css, open_blank_tab, open_tab, wait }
 
 with test_tabs
 
@@ -32,6 +32,66 @@ test "two tabs share one garden, and its clock never runs double" {
   first.click("Linen")
   second.click("Twice")
   expect first.texts(css(".care [aria-pressed=true]")) == ["Twice", "Linen", "Ajar"]
+}
+
+test "reopening a trial, or Play and then Pause, stops a clock that another tab started" {
+  first = open_tab("/")
+  for key in ["t", "p"] { first.press(key) }
+  second = open_tab("/")
+  second.click("Reopen trial")
+  wait(2m)
+  expect time(first) == "22:00 Week 1, night 2" and time(second) == time(first)
+  expect first.is_visible("Play") and second.is_visible("Play")
+  expect second.count(css(".result")) == 4
+
+  first.click("Play")
+  second.click("Play")
+  second.click("Pause")
+  wait(2m)
+  expect time(first) == "22:00 Week 1, night 2" and first.is_visible("Play")
+}
+
+test "hiding a tab stops its clock until Play is pressed" {
+  tab = open_tab("/")
+  tab.hide()
+  wait(2m)
+  tab.show()
+  wait(2m)
+  expect time(tab) == "22:00 Week 1, night 2"
+  tab.click("Play")
+  wait(900ms)
+  expect time(tab) == "23:00 Week 1, night 2"
+}
+
+fn open_hidden() -> BrowserTab {
+  tab = open_blank_tab()
+  tab.hide()
+  tab.visit("/")
+  tab
+}
+
+test "a first visit that opens hidden starts playing when it's first shown, and only then" {
+  tab = open_hidden()
+  wait(2m)
+  tab.show()
+  expect time(tab) == "22:00 Week 1, night 2" and tab.is_visible("Pause")
+  tab.hide()
+  tab.show()
+  expect tab.is_visible("Play")
+}
+
+test "but not if a garden has been saved meanwhile, even one that it hasn't heard of" {
+  elsewhere = open_tab("/", browser: "another")
+  elsewhere.click("Finish week")
+  (text, shown) = each(
+    (elsewhere.stored(:local, "windowsill"), "18:00 Week 2, night 1"),
+    (some(Text("not a garden")), "22:00 Week 1, night 2"),
+  )
+  tab = open_hidden()
+  tab.store(:local, "windowsill", text, is_heard: each(true, false))
+  tab.show()
+  wait(2m)
+  expect time(tab) == shown and tab.stored(:local, "windowsill") == text
 }
 
 // Clicks `first`, and then `second` in a tab that's behind, as one that was frozen would be.
