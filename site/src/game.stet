@@ -1,5 +1,6 @@
 // The page's state, and everything that changes it.
 import storage
+import tab
 import widgets/dialog
 
 import ./rules/air { Shade, Vent }
@@ -46,6 +47,9 @@ pub var trial_place: Int? = none
 
 pub live selected_pot = @garden.pot(@selected)
 pub live open_trial = if @shows_trial { @garden.trial } else { none }
+
+// The clock never runs where it can't be seen.
+tested claim if @is_playing { tab.visible }
 
 fn new_season(take forecast: Forecast) -> Garden {
   var season = Garden(forecast)

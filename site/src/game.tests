@@ -1,4 +1,5 @@
 import json
+import random
 import test_tabs { BrowserTab, css, open_blank_tab, open_tab, wait }
 
 with test_tabs
@@ -92,6 +93,82 @@ test "but not if a garden has been saved meanwhile, even one that it hasn't hear
   tab.show()
   wait(2m)
   expect time(tab) == shown and tab.stored(:local, "windowsill") == text
+}
+
+// The ways to stop the clock that change no plant.
+type Stop = pause | guide | start_over | look_back | trial
+
+fn stop_by(tab: BrowserTab, stop: Stop) {
+  match stop {
+    :pause => {
+      if tab.is_visible("Play") { tab.click("Play") }
+      tab.click("Pause")
+    }
+    :guide => {
+      tab.click("How it works")
+      tab.press("escape")
+    }
+    :start_over => {
+      tab.click("Start over")
+      tab.click("Keep growing")
+    }
+    :look_back => tab.type("Look back", if tab.value("Look back") == "-1" { "-2" } else { "-1" })
+    :trial => {
+      tab.click("Try this week")
+      tab.click("Close trial")
+    }
+  }
+}
+
+test "a clock that's stopped in its first hour stays stopped, in every tab and in a new one" {
+  (waiting, first, second) = (open_hidden(), open_tab("/"), open_tab("/"))
+  stop_by(second, each(Stop.all))
+  waiting.show()
+  later = open_tab("/")
+  wait(2s)
+  for tab in [waiting, first, second, later] {
+    expect time(tab) == "22:00 Week 1, night 2" and tab.is_visible("Play")
+  }
+}
+
+test "an hour passes just when Play was pressed last, in a tab that has shown ever since" {
+  set_time_limit(120s)
+  tabs = [open_tab("/"), open_tab("/")]
+  tabs[0].click("Pause")
+  var rng = random.new(each(0..4)), hour = opening_hour
+  var is_hidden = [false, false], playing: Int? = none
+  for _ in 0..60 {
+    which = rng.below(2)
+    tab = tabs[which]
+    if is_hidden[which] {
+      tab.show()
+      is_hidden[which] = false
+    } else {
+      match rng.below(8) {
+        0..=3 => {
+          tab.press("p")
+          playing = if playing == which { none } else { which }
+        }
+        4 | 5 => {
+          stop_by(tab, Stop.all[rng.below(Stop.all.size)])
+          playing = none
+        }
+        else => {
+          is_hidden[which] = rng.below(3) > 0
+          if is_hidden[which] { tab.hide() } else { tab.reload() }
+          if playing == which { playing = none }
+        }
+      }
+    }
+
+    wait(801ms)
+    if playing is not none { hour += 1 }
+    for i, shown in tabs {
+      if is_hidden[i] { continue }
+      expect time(shown) == "{calendar.clock_text(hour)} Week 1, {calendar.day_text(hour)}"
+      expect shown.is_visible("Pause") == (playing == i)
+    }
+  }
 }
 
 // Clicks `first`, and then `second` in a tab that's behind, as one that was frozen would be.
