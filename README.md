@@ -24,6 +24,17 @@ flowers.
 
 It's written in Stet, whose pages are experimental. It has only been tried in Chromium.
 
+## The clock
+
+- **It runs in one tab at a time,** the one where Play was pressed last. The others show its hours,
+  and their button says "Play".
+- **Whatever stops it in one tab stops it in all:** Pause, opening a trial, looking back, "How it
+  works" or "Start over". A change to the garden stops it in every other tab.
+- **It never runs in a hidden tab.** Hiding the tab where it's running stops it until Play is pressed.
+  Hiding any other tab changes nothing.
+- **Only a first visit plays by itself,** when it's first shown. It doesn't if by then any tab has
+  saved a garden, or has had its clock stopped in one of those five ways.
+
 ## Trials
 
 - **"Try this week"** (key t) stops the clock, and shows how the week would end for all four plants
@@ -63,6 +74,8 @@ It's written in Stet, whose pages are experimental. It has only been tried in Ch
   told "Give it more light" when it had no shade.
 - **An edited save that stays self-consistent is believed,** so someone can turn a scorched week
   plump, or give themselves their trials back.
+- **Tabs reach each other through the browser's storage.** While that's blocked or full, each has its
+  own garden and its own clock.
 - **Saves are in the browser's ordinary storage.** A browser that's killed can lose its last minute
   of them, which may be several weeks. A tab that's still running the page from before trials drops
   the trial and its count when it saves. One from before breaths forgets who has had tonight's, and
@@ -150,6 +163,7 @@ These are **only tested**.
 - Everything that's drawn or said, the controls, and that a saved garden opens as it was left.
 - That opening the page changes no save, and that one tab's controls don't undo another's. If two
   tabs save at the same moment, though, one's change can be lost (see REVIEWS.md).
+- That the clock never runs in a hidden tab, or after it has been stopped in any tab.
 - That tabs share one trial and one count, and that a new season or an older save has eight.
 - That starting the clock closes a trial.
 - That tabs and reloads share each plant's one breath, and that a new season or an older save has

@@ -26,9 +26,12 @@ live saved = storage.slot("windowsill", new_season(first_forecast), on.outside_c
 pub live garden = @saved.value
 pub live is_save_unreadable = @saved.is_unreadable
 
-// Someone who comes back finds the clock stopped, and the plants as they were left. It stays
-// stopped over a save that can't be read, too, since its first hour would replace that.
-pub var is_playing = @saved.found is none and not @is_save_unreadable
+// How often the clock has been stopped, which is how other tabs hear of it. It's kept apart from
+// the garden, so that a pause can't replace a save that couldn't be read.
+live stops =
+  storage.slot("windowsill.stops", 0, shows_notice: false, on.outside_change: @is_playing = false)
+
+pub var is_playing = false
 pub var pace = Pace.slow
 pub var selected = Kind.moonjar
 
@@ -83,6 +86,25 @@ fn stand_by() {
   if @garden.trial is none { close_trial() }
 }
 
+// Someone who comes back finds the clock stopped, and the plants as they were left. It stays
+// stopped over a save that can't be read, too, since its first hour would replace that.
+task play_on_first_visit {
+  await until tab.visible
+
+  // A hidden tab may have been frozen, and missed what the others did.
+  @saved.read_again()
+  @stops.read_again()
+  if @saved.found is none and not @is_save_unreadable and @stops.found is none {
+    @is_playing = true
+  }
+}
+
+task stop_when_hidden {
+  run while @is_playing and not tab.visible
+
+  @is_playing = false
+}
+
 task keep_time {
   run while @is_playing
   restart on @pace
@@ -111,13 +133,18 @@ pub fn toggle_playing() {
   if @is_playing or @garden.is_over() { pause() } else { play() }
 }
 
-// An open trial would hold the cutaway still while the clock ran.
+// This tab takes the clock from any other. An open trial would hold the cutaway still while it ran.
 fn play() {
+  pause()
   close_trial()
   @is_playing = true
 }
 
-pub fn pause() { @is_playing = false }
+// Stops the clock in every tab.
+pub fn pause() {
+  @is_playing = false
+  @stops.change(it => it = it +% 1)
+}
 
 pub fn look_back(hours: Int) {
   pause()

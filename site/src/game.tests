@@ -95,6 +95,33 @@ test "but not if a garden has been saved meanwhile, even one that it hasn't hear
   expect time(tab) == shown and tab.stored(:local, "windowsill") == text
 }
 
+test "a tab that missed a stop neither starts by itself nor is stopped by it later" {
+  tab = open_hidden()
+  tab.store(:local, "windowsill.stops", "1", is_heard: false)
+  tab.show()
+  expect tab.is_visible("Play")
+  tab.store(:local, "windowsill.stops", "2", is_heard: false)
+  tab.click("Play")
+  wait(900ms)
+  expect time(tab) == "23:00 Week 1, night 2"
+}
+
+test "the clock starts and stops when its count is damaged, or can't be saved" {
+  (first, second) = (open_tab("/"), open_tab("/"))
+  first.click("Pause")
+  first.store(:local, "windowsill.stops", each("many", "9223372036854775807"))
+  first.click("Play")
+  stop_by(second, :guide)
+  expect first.is_visible("Play")
+
+  first.set_storage_full(true)
+  first.click("Play")
+  wait(900ms)
+  first.click("Pause")
+  wait(2s)
+  expect time(first) == "23:00 Week 1, night 2"
+}
+
 // The ways to stop the clock that change no plant.
 type Stop = pause | guide | start_over | look_back | trial
 
@@ -317,6 +344,14 @@ test "a saved garden that can't be read isn't replaced behind the gardener's bac
   tab.click("To dawn")
   expect time(tab) == "06:00 Week 1, day 2" and not tab.is_visible(unreadable_notice)
   expect tab.stored(:local, "windowsill.unread") == damaged
+}
+
+test "nor is it replaced by stopping the clock" {
+  tab = open_blank_tab()
+  tab.store(:local, "windowsill", "not a garden")
+  tab.visit("/")
+  stop_by(tab, each(Stop.pause, Stop.guide, Stop.start_over, Stop.look_back))
+  expect tab.stored(:local, "windowsill") == "not a garden" and tab.is_visible(unreadable_notice)
 }
 
 test "opening the page changes no save, and it either shows it or says why not" {

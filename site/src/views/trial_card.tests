@@ -174,7 +174,7 @@ test "a season has eight trials, and the eighth can still be read" {
 }
 
 test "two tabs share one trial, but each opens it for itself" {
-  (first, second) = (paused_after(0), paused_after(0))
+  (first, second) = (paused_after(0), open_tab("/"))
   first.click("Try this week")
   expect second.count(css(".result")) == 0
   second.click("Try this week")
