@@ -83,6 +83,40 @@ test "after a dry wind, the advice offers only the water and the window that are
   expect tab.texts(css(".verdict"))[0] == "Moonjar: Scorched {tip}"
 }
 
+// Begins the frosty sixth week with the window wide, and then sets it for the rest.
+fn after_frost(nights: Int, window: Str) -> BrowserTab {
+  tab = open_tab("/")
+  for _ in 0..5 { tab.click("Finish week") }
+  tab.click("Wide")
+  for _ in 0..2 * nights { tab.press("d") }
+  tab.click(window)
+  tab
+}
+
+test "only a window that's still wide is blamed for frost, in a trial and in the record" {
+  (window, moonjar, tips) = each(
+    ("Ajar", "Stunted", ["It was still recovering."] + List.filled(3, Text("Give it more shade."))),
+    ("Wide", "Scorched", List.filled(4, Text("Keep the frost out."))),
+  )
+  tab = after_frost(3, window)
+  tab.click("Try this week")
+  expect tab.texts(css(".result .tip")) == tips
+  tab.click("Finish week")
+  expect tab.texts(css(".verdict strong"))
+    == ["Moonjar: {moonjar}", "Turncoat: Scorched", "Tippler: Scorched", "Thimble: Scorched"]
+  expect tab.texts(css(".verdict small")) == tips and tab.texts(css(".note em")) == [tips[0]]
+  expect tab.texts(css(".diary .sugar b")) == [if window == "Ajar" { "40" } else { "0" }]
+}
+
+test "a window that was shut against frost is blamed for the air that it kept out" {
+  tab = after_frost(1, "Shut")
+  tab.click("Try this week")
+  expect tab.texts(css(".moonjar .tip")) == ["Open the window wider."]
+  tab.click("Finish week")
+  expect tab.texts(css(".verdict"))[0] == "Moonjar: Stunted Open the window wider."
+  expect tab.texts(css(".diary .sugar b")) == ["36"]
+}
+
 test "a plant flowers in its ninth plump week, with a bell for each" {
   tab = open_tab("/")
   tab.click(css(".label.thimble"))
