@@ -1,8 +1,9 @@
 // What a gardener could do about a bad week.
-import ./air { Shade, Vent }
+import ./air { Shade, Vent, Weather }
 import ./calendar { hours_a_night }
 import ./carbon { carbon_per_sugar }
 import ./kinds { Kind }
+import ./pores
 import ./record { Week }
 
 pub table Remedy | tip: Str {
@@ -56,7 +57,8 @@ pub fn remedy(week: Week, kind: Kind) -> Remedy? {
   claim if growth is :scorched | :stunted and result == :patience {
     week.controls is some(controls)
       and (week.thirsty_hours < 12 or controls.watering == :often)
-      and (max(week.cold_hours, week.dry_hours) < 12 or controls.vent == :shut)
+      and (week.cold_hours < 12 or not lets_frost_in(controls.vent))
+      and (week.dry_hours < 12 or controls.vent == :shut)
       and (growth == :scorched or week.dim_days < 3 or controls.shade == :bare)
   }
 
@@ -76,10 +78,39 @@ pub fn remedy(week: Week, kind: Kind) -> Remedy? {
     }
   }
 
-  claim if week.cold_hours >= 12 or week.dry_hours >= 12 { result != :more_air }
+  // Frost is blamed just when the window still lets it in, or the week doesn't know its window.
+  spec is_open_to_frost = if week.controls is some(controls) {
+    lets_frost_in(controls.vent)
+  } else {
+    true
+  }
+
+  claim (result == :warmer_nights)
+    == (growth is :scorched | :stunted and week.cold_hours >= 12 and is_open_to_frost)
+
+  // A wider window is never advised after dry night air, or if it would let the week's frost in.
+  claim if result == :more_air { week.dry_hours < 12 }
+  claim if result == :more_air and week.cold_hours >= 12 {
+    week.controls is some(controls) and any vent: Vent {
+      vent.carbon > controls.vent.carbon and not lets_frost_in(vent)
+    }
+  }
 
   if week.growth(kind) == :plump { return none }
   cures(week, kind).first_where(cure => has_room_for(cure, week)) else :patience
+}
+
+// Whether any weather makes a night behind this window too cold for pores to open.
+spec fn lets_frost_in(vent: Vent) -> Bool {
+  any weather: Weather {
+    air.air_at(0, weather, vent, :bare).celsius < pores.coldest_celsius
+  }
+}
+
+// Once the window is shut, the week's frost has no say in its advice.
+pub proof fn a_shut_window_forgets_frost(week: Week, kind: Kind) {
+  require week.controls?.vent == :shut
+  claim remedy(week, kind) == remedy(Week { ..week, cold_hours: 0 }, kind)
 }
 
 // What would have helped, with the likeliest first.

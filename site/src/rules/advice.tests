@@ -82,7 +82,8 @@ fn can_follow(advice: Remedy, vent: Vent, care: Care) -> Bool {
     :more_shade => care.shade != :linen
     :less_shade => care.shade != :bare
     :more_air => vent != :wide
-    :warmer_nights | :less_draft => vent != :shut
+    :warmer_nights => vent == :wide
+    :less_draft => vent != :shut
   }
 }
 
