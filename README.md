@@ -71,7 +71,7 @@ It's written in Stet, whose pages are experimental. It has only been tried in Ch
   week helped in 94%, did nothing in 5%, and made the trouble worse in 0.7%. A Moonjar that was shut
   in through a dry wind, for one, can be told to open the window.
 - **A week that an older version saved keeps its advice.** It doesn't know its controls, so it can be
-  told "Give it more light" when it had no shade.
+  told "Give it more light" when it had no shade, or "Keep the frost out" whatever its window.
 - **An edited save that stays self-consistent is believed,** so someone can turn a scorched week
   plump, or give themselves their trials back.
 - **Tabs reach each other through the browser's storage.** While that's blocked or full, each has its
@@ -101,7 +101,8 @@ table. A week's *tallies* are its running counts, such as its sugar and its thir
 | A week's verdict is the first of these that its tallies show: parched, floppy, soggy, scorched or stunted. With none, it's plump. A plant flowers just when it has nine or more plump weeks. | record.stet, plant.stet |
 | A plump week has no gauge on the wrong side of its limit. In any other week, the gauge that goes with its verdict is on the wrong side. | limits.stet |
 | Every week that isn't plump gets a note, which may be just "It was still recovering." Any advice in it can be followed from where the controls stood as the week ended, if the week recorded them. | advice.stet, pot.stet |
-| Advice answers trouble that the week had, so it's never more light or less water for a scorched plant, more shade for a stunted one, or more water for a soggy or floppy one. Nor is it a wider window after frost or dry night air has shut the pores for twelve hours. That following it helps isn't proved, and sometimes it doesn't (see Limits). | advice.stet |
+| Advice answers trouble that the week had, so it's never more light or less water for a scorched plant, more shade for a stunted one, or more water for a soggy or floppy one. Nor is it a wider window after dry night air has shut the pores for twelve hours. That following it helps isn't proved, and sometimes it doesn't (see Limits). | advice.stet |
+| A scorched or stunted week with twelve hours of frost is told "Keep the frost out." just when it ended with a window that lets frost in, or didn't record its controls. No other week is. After such frost, a wider window is advised only if there's one that still keeps it out. If the window ended shut, the advice is what it would be with no frost. | advice.stet |
 | Watering a plant by hand, or changing its watering or shade, touches no other plant. | garden.stet |
 | A skip stops at the hour that was asked for, or at the season's end. Working out the hours never crashes. | garden.stet |
 | A plant can be breathed on just when it's night, the season isn't over, and it hasn't had that night's breath. Otherwise trying to changes nothing. Nothing else brings a breath, and no plant gets two in a night. | garden.stet, pot.stet |
@@ -177,7 +178,8 @@ These are **only tested**.
 - No plant dies. A bad week only leaves its mark.
 - A week's advice goes by the controls at its end, and doesn't change when they do. Water and acid
   carry over, so if every cure is already in place, the note is "It was still recovering."
-  Watering by hand doesn't count as a way to give more than "4 times".
+  Watering by hand doesn't count as a way to give more than "4 times". Only a wide window lets frost
+  in, so one that's ajar counts as that cure.
 - An open trial takes the place of the real cutaway and its two-day chart. Each tab opens and closes
   it for itself, and a reload closes it. Reopening it stops the clock. A skip doesn't start the clock,
   so it leaves the trial open.

@@ -127,7 +127,7 @@ fn cures(week: Week, kind: Kind) -> List<Remedy> {
 // A store that wasn't filled leads to both scorching and stunting, so that's looked for first.
 fn for_missed_nights(week: Week) -> List<Remedy> {
   var found = List<Remedy>()
-  if week.cold_hours >= telling_hours { found.push(:warmer_nights) }
+  if is_wary_of_frost(week) { found.push(:warmer_nights) }
   if week.resting_hours >= telling_hours { found.push(:less_water) }
   if week.thirsty_hours >= telling_hours { found.push(:more_water) }
   if week.dry_hours >= telling_hours { found.extend([:damper_nights, :less_draft]) }
@@ -137,12 +137,17 @@ fn for_missed_nights(week: Week) -> List<Remedy> {
 fn for_stunting(week: Week, kind: Kind) -> List<Remedy> {
   var found = for_missed_nights(week)
   if week.dim_days >= 3 { found.push(:less_shade) }
-  was_air_harsh = week.cold_hours >= telling_hours or week.dry_hours >= telling_hours
+  was_air_harsh = is_wary_of_frost(week) or week.dry_hours >= telling_hours
   if found.is_empty() or (is_window_too_narrow(week, kind) and not was_air_harsh) {
     found.push(:more_air)
   }
 
   found
+}
+
+// A shut window can be set ajar and still keep the frost out, so frost is no reason to leave it.
+fn is_wary_of_frost(week: Week) -> Bool {
+  week.cold_hours >= telling_hours and week.controls?.vent != :shut
 }
 
 // Whether seven whole nights of breathing would still fall short of the plant's goal.
@@ -159,7 +164,8 @@ fn has_room_for(cure: Remedy, week: Week) -> Bool {
     :more_shade => controls.shade != :linen
     :less_shade => controls.shade != :bare
     :more_air => controls.vent != :wide
-    :warmer_nights | :less_draft => controls.vent != :shut
+    :warmer_nights => controls.vent == :wide
+    :less_draft => controls.vent != :shut
     :damper_nights => controls.watering != :often and controls.vent != :shut
     :patience => true
   }

@@ -38,7 +38,17 @@ test "a dim week that ended unshaded is blamed on the window only if that's too 
   expect remedy(dim, :moonjar) == :more_air
   expect remedy(dim, :turncoat) == :patience
   expect remedy(Week { ..dim, controls: Controls { ..shut, vent: :ajar } }, :moonjar) == :patience
-  expect remedy(Week { ..dim, cold_hours: 12 }, :moonjar) == :patience
+  expect remedy(Week { ..dim, cold_hours: 12 }, :moonjar) == :more_air
+}
+
+test "a wider window is held back by dry night air, and by frost unless the window ended shut" {
+  shut = Controls { watering: :weekly, shade: :bare, vent: :shut }
+  frosted = Week { cold_hours: 12, controls: shut }
+  kind = each(Kind.all)
+  expect remedy(frosted, kind) == :more_air
+  expect remedy(Week { ..frosted, dry_hours: 12 }, kind) == :patience
+  expect remedy(Week { ..frosted, controls: Controls { ..shut, vent: :ajar } }, kind) == :patience
+  expect remedy(Week { ..frosted, controls: none }, kind) == :warmer_nights
 }
 
 // A Tippler's sunny third week, after two with the care that it starts with.
