@@ -30,6 +30,30 @@ test "each week is listed, and the latest is explained" {
   expect text(tab, ".ledger").starts_with("672 carbon breathed in = 112 sugar")
 }
 
+test "a plump week's note names the carbon that it took by day" {
+  tab = open_tab("/")
+  tab.click(css(".label.tippler"))
+  for button in ["Gauze", "Twice", "Finish week"] { tab.click(button) }
+  expect text(tab, ".note")
+    == "Week 1, mild. It stored 180 carbon by night, took 73 by day, and made 42 sugar, of the 28 that it needs."
+}
+
+test "a note names the carbon that was left over from earlier, before any tip" {
+  tab = open_tab("/")
+  for _ in 0..4 { tab.click("Finish week") }
+  tab.click(css(".label.turncoat"))
+  tab.click("4 times")
+  tab.click("Finish week")
+  expect text(tab, ".note")
+    == "Week 5, mild. It took 209 carbon by day and 188 by night. That made 67 sugar, but long, weak leaves. It also used 5 carbon left over from earlier. Water it less."
+  tab.click(css(".label.moonjar"))
+  expect text(tab, ".note")
+    == "Week 5, mild. It stored 404 carbon by night and made 72 sugar, of the 49 that it needs. It also used 28 carbon left over from earlier."
+  tab.click(css(".week:nth-of-type(4)"))
+  expect text(tab, ".note")
+    == "Week 4, rain. It stored 336 carbon by night and made 51 sugar, of the 49 that it needs."
+}
+
 test "picking a week picks out its leaves, until it's pressed again or the plant changes" {
   tab = open_tab("/")
   for _ in 0..3 { tab.click("Finish week") }
