@@ -12,7 +12,8 @@ flowers.
   half a second apart. Every press of a key counts.
 - **Read the rosette.** Every week grows five leaves, which stay plump, stunted, scorched, floppy,
   soggy or parched for good. Press a week in the record to pick out its leaves, and to see
-  its five gauges and the controls that it ended with.
+  its five gauges and the controls that it ended with. A plump or floppy week's note accounts for
+  six carbon to each sugar, whether that came by night, by day or from an earlier week.
 - **Try a week** before living it, up to eight times a season.
 - **Breathe on a plant,** once a night, to give it a little more carbon.
 
@@ -161,6 +162,7 @@ These are **only tested**.
 - Which cure a scorched or stunted week gets, and that a plant that's short of air is told to open
   the window.
 - That watering "4 times" ends any thirst.
+- That a week's note which gives both carbon and sugar has at least six carbon to each sugar.
 - Everything that's drawn or said, the controls, and that a saved garden opens as it was left.
 - That opening the page changes no save, and that one tab's controls don't undo another's. If two
   tabs save at the same moment, though, one's change can be lost (see REVIEWS.md).

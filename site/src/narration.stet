@@ -1,5 +1,6 @@
 // The words for what a plant did in an hour, or in a week.
 import ./rules/air { Air, carbon_in_a_breath }
+import ./rules/carbon { carbon_per_sugar }
 import ./rules/kinds { Kind }
 import ./rules/plant { Reading }
 import ./rules/record { Week }
@@ -74,15 +75,24 @@ pub fn describe_air(air: Air) -> Text { "{air.celsius}°C, {dryness_word(air.dry
 pub fn describe_week(week: Week, kind: Kind) -> Text {
   sugar = "{week.sugar} sugar, of the {kind.goal} that it needs"
   match week.growth(kind) {
-    :plump => "It stored {week.night_carbon} carbon by night and made {sugar}."
+    :plump => {
+      by_day = if week.day_carbon > 0 { ", took {week.day_carbon} by day," } else { "" }
+      "It stored {week.night_carbon} carbon by night{by_day} and made {sugar}.{about_leftovers(week)}"
+    }
     :stunted => "It made {sugar}.{about_nights(week)}"
     :scorched =>
       "The sun kept shining after its store ran out, and burned the tips.{about_nights(week)}"
-    :floppy => "It took {week.day_carbon} carbon by day and {week.night_carbon} by night. That made {week.sugar} sugar, but long, weak leaves."
+    :floppy => "It took {week.day_carbon} carbon by day and {week.night_carbon} by night. That made {week.sugar} sugar, but long, weak leaves.{about_leftovers(week)}"
     :soggy => "Its roots sat in sodden soil for {week.sodden_hours} hours."
     :parched =>
       "It was too thirsty to breathe for {week.thirsty_hours} hours, and its leaves shriveled."
   }
+}
+
+// The store isn't emptied between weeks, so a week's sugar can outrun the carbon that it took in.
+fn about_leftovers(week: Week) -> Text {
+  used = carbon_per_sugar * week.sugar - week.night_carbon - week.day_carbon
+  if used > 0 { " It also used {used} carbon left over from earlier." } else { "" }
 }
 
 fn about_nights(week: Week) -> Text {
