@@ -1,5 +1,5 @@
 import json
-import test_tabs { BrowserTab, css, open_blank_tab, open_tab, wait }
+import test_tabs { BoundingBox, BrowserTab, css, open_blank_tab, open_tab, wait }
 
 import ../rules/garden { Garden, first_forecast }
 
@@ -184,4 +184,48 @@ test "the mouse, a finger and the keys each move to the hour that they point at"
   // The shortcuts still work from the chart.
   tab.press("4")
   expect tab.is_visible("Shade Thimble")
+}
+
+// A phone's page, scrolled to its chart.
+fn on_a_phone(has_trial: Bool) -> BrowserTab {
+  tab = open_blank_tab()
+  tab.add_touch_screen()
+  tab.visit("/")
+  tab.resize(390, 800)
+  if has_trial { tab.click("Try this week") }
+  wait(100ms)
+  tab.scroll_by(css(".chart-title"), 0.0, 1.0)
+  tab
+}
+
+fn chart_box(tab: BrowserTab) -> BoundingBox { tab.bounding_box(css(".rhythm svg")) }
+
+// Puts a finger two thirds of the way across the chart, and takes it through these offsets.
+fn swipe(tab: BrowserTab, path: [(F64, F64)]) {
+  (slider, x) = (css(".rhythm input"), chart_box(tab).width * 0.66)
+  tab.finger_down(slider, x, 50.0)
+  for (across, down) in path { tab.finger_move(slider, x + across, 50.0 + down) }
+  tab.finger_up()
+}
+
+test "a swipe up the two-day chart only scrolls, and a sideways drag looks back" {
+  tab = on_a_phone(false)
+  top = chart_box(tab).y
+  swipe(tab, [(0.0, -150.0)])
+  expect chart_box(tab).y < top - 50.0
+  expect tab.is_visible("Pause") and not tab.is_visible("Back to now")
+  wait(800ms)
+  expect tab.texts(css(".time strong")) == ["23:00"]
+
+  // Each of the 48 hours is about 7 pixels wide, and the finger starts in the 32nd.
+  swipe(tab, [(-5.0 * chart_box(tab).width / 48.0, 0.0)])
+  expect tab.is_visible("Play") and tab.is_visible("Back to now")
+  expect tab.value("Look back") == "-21"
+}
+
+test "a swipe up a trial's chart leaves its hour as it was" {
+  tab = on_a_phone(true)
+  (top, hour) = (chart_box(tab).y, tried_hour(tab))
+  swipe(tab, [(0.0, -150.0)])
+  expect chart_box(tab).y < top - 50.0 and tried_hour(tab) == hour
 }
