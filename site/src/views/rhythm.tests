@@ -229,3 +229,55 @@ test "a swipe up a trial's chart leaves its hour as it was" {
   swipe(tab, [(0.0, -150.0)])
   expect chart_box(tab).y < top - 50.0 and tried_hour(tab) == hour
 }
+
+const scrolls: List<List<(F64, F64)>> = [
+  [(0.0, -90.0)],
+  [(0.0, 90.0)],
+  [(-40.0, -90.0)],
+  [(6.0, 0.0), (6.0, -90.0)],
+  [(0.0, -60.0), (-120.0, -60.0)],
+]
+
+test "a swipe that scrolls changes nothing else, wherever it starts and however it wanders" {
+  set_time_limit(120s)
+  tab = on_a_phone(each(false, true))
+  before = tab.screen()
+  for start in [".rhythm input", ".gauges", ".weeks", ".care .segmented[aria-label=Shade]"] {
+    for path in scrolls {
+      // The chart's cursor is at the far right, until an hour is picked.
+      for share in (if start == ".rhythm input" { [0.5, 0.99] } else { [0.5] }) {
+        tab.scroll_by(css(start), 0.0, 1.0)
+        box = tab.bounding_box(css(start))
+        x = box.width * share
+        tab.finger_down(css(start), x, 20.0)
+        for (across, down) in path { tab.finger_move(css(start), x + across, 20.0 + down) }
+        tab.finger_up()
+        expect tab.bounding_box(css(start)).y != box.y and tab.screen() == before
+      }
+    }
+  }
+}
+
+test "after a scroll, the keys go on from the hour that's shown, and a finger picks its own" {
+  (has_trial, columns, first, shown) = each((false, 48.0, -47, 0), (true, 140.0, 0, 7))
+  tab = on_a_phone(has_trial)
+  (slider, hour_width) = (css(".rhythm input"), chart_box(tab).width / columns)
+  swipe(tab, [(0.0, -90.0)])
+  tab.press_in(slider, "left")
+  expect tab.value(slider) == "{shown - 1}"
+
+  tab.finger_down(slider, 25.5 * hour_width, 50.0)
+  tab.finger_up()
+  expect tab.value(slider) == "{first + 25}"
+
+  // A drag is followed as it goes, even back past its start and off the line.
+  tab.finger_down(slider, 30.5 * hour_width, 50.0)
+  for (column, y) in [(45, 55.0), (30, 120.0), (22, 50.0)] {
+    tab.finger_move(slider, (F64(column) + 0.5) * hour_width, y)
+    expect tab.value(slider) == "{first + column}"
+  }
+
+  tab.finger_up()
+  tab.press("right")
+  expect tab.value(slider) == "{first + 23}"
+}
