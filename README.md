@@ -6,7 +6,7 @@ watering and shade, and how far to open the window at night. A plant that has ni
 flowers.
 
 - **Pick a plant** to see a cutaway of its leaf, where each dot is one unit of carbon. Drag across
-  the chart below it to look back through two days.
+  the chart below it to look back through two days. A swipe up or down a chart only scrolls the page.
 - **Play, or skip ahead.** The clock waits at the end of each week, with a verdict on each plant and
   the weather to come. A double click on "Finish week" finishes one week, and so do taps less than
   half a second apart. Every press of a key counts.

@@ -3,6 +3,9 @@ svg { display: block; width: 100% }
 
 input { position: absolute; inset: 0; width: 100%; height: 100%; margin: 0; opacity: 0; cursor: ew-resize; touch-action: pan-y }
 
+/* This part of a slider would take its value as a finger lands, even one that goes on to scroll. */
+input::-webkit-slider-container { pointer-events: none }
+
 /* A thumb that's one hour wide lands on the hour under the pointer, however narrow the hours are. */
 input { appearance: none; padding: 0; border: 0 }
 input::-webkit-slider-thumb { appearance: none; width: calc(100% / var(--columns)); border: 0 }

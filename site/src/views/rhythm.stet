@@ -12,11 +12,18 @@ const plot_width = 480
 // The plot runs from 0 at the top, for a full store or a full reserve, down to this.
 const plot_height = 90
 
+// A finger that's about to scroll the page may first stray sideways by up to this many pixels.
+const wobble = 10.0
+
 // The plot has so many columns of an hour each, and the last is for the hour before `end`.
 data Axis { columns: Int, end: Int }
 
 fn Axis.hour_width(self) -> F64 { F64(plot_width) / F64(@columns) }
 fn Axis.left_of(self, hour: Int) -> F64 { @hour_width() * F64(@columns - (@end - hour)) }
+
+fn Axis.column_under(self, pointer: PointerEvent) -> Int {
+  (F64(@columns) * pointer.x / pointer.width).floor().to_int_clamped(0, @columns - 1)
+}
 
 fn height_of(amount: Int, full: Int) -> Int { plot_height * amount / full }
 
@@ -27,6 +34,7 @@ pub view Rhythm(kind: Kind, recent: List<Reading>) {
     hours={recent}
     axis={Axis { columns: hours_remembered, end: game.garden.hour }}
     shown={game.garden.hour - 1 - game.hours_back}
+    on.drag_to={game.look_back(hours_remembered - 1 - value)}
   >
     <input
       type="range"
@@ -44,17 +52,14 @@ pub view Rhythm(kind: Kind, recent: List<Reading>) {
 pub view TrialRhythm(kind: Kind, hours: List<Reading>, first_hour: Int, place: Int) {
   live shown = first_hour + place
 
-  fn follow(pointer: PointerEvent) {
-    column = (F64(hours.size) * pointer.x / pointer.width).floor()
-    game.look_ahead(column.to_int_clamped(0, hours.size - 1))
-  }
-
   <Chart
     title="A trial"
     kind={kind}
     hours={hours}
     axis={Axis { columns: hours.size, end: first_hour + hours.size }}
     shown={@shown}
+    on.drag_to={game.look_ahead(value)}
+    on.hover={game.look_ahead(value)}
   >
     <input
       type="range"
@@ -64,13 +69,43 @@ pub view TrialRhythm(kind: Kind, hours: List<Reading>, first_hour: Int, place: I
       max={hours.size - 1}
       value={place}
       on.input={game.look_ahead(value)}
-      on.pointermove={if not event.touch { follow(event) }}
     />
   </Chart>
 }
 
-view Chart(title: Str, kind: Kind, hours: List<Reading>, axis: Axis, shown: Int, children: view()) {
-  <div class="rhythm" style.--columns={axis.columns}>
+// What a finger or a pen is doing. Until it has gone sideways, it may be starting a scroll.
+type Touch = lifted | landed(x: F64, y: F64) | dragging
+
+// Its handlers are sent the column under the pointer.
+view Chart(
+  title: Str,
+  kind: Kind,
+  hours: List<Reading>,
+  axis: Axis,
+  shown: Int,
+  children: view(),
+  on.drag_to: Int,
+  on.hover: Int,
+) {
+  var touch = Touch.lifted
+
+  fn follow(pointer: PointerEvent) {
+    if @touch is :landed(x, y) and (pointer.x - x).abs() > max(wobble, (pointer.y - y).abs()) {
+      @touch = :dragging
+    }
+
+    if @touch is :dragging { on.drag_to(axis.column_under(pointer)) }
+    if @touch is :lifted and not pointer.touch { on.hover(axis.column_under(pointer)) }
+  }
+
+  <div
+    class="rhythm"
+    style.--columns={axis.columns}
+    on.pointerdown={if event.touch or event.pen { @touch = :landed(event.x, event.y) }}
+    on.pointermove={follow(event)}
+    on.pointerup={@touch = :lifted}
+    on.pointercancel={@touch = :lifted}
+  >
     <svg
       viewBox="0 0 {plot_width} 134"
       role="img"
@@ -97,8 +132,7 @@ view Chart(title: Str, kind: Kind, hours: List<Reading>, axis: Axis, shown: Int,
       />
     </svg>
 
-    // A slider lies unseen over the plot, so that the mouse, a finger and the keys all work as
-    // usual.
+    // A slider lies unseen over the plot, so that the mouse, a tap and the keys all work as usual.
     children()
   </div>
   <ul class="legend">

@@ -94,6 +94,21 @@ test "a press on the chart puts the cursor on the hour under the pointer" {
   expect tab.texts(css(".air"))[0].starts_with("18:00 to 19:00")
 }
 
+test "the mouse looks back while its button is held, and the keys go on from there" {
+  tab = open_tab("/")
+  tab.click("Finish week")
+  hour_width = tab.bounding_box(css(".rhythm svg")).width / 48.0
+  tab.point_at("Look back", 40.5 * hour_width, 30.0)
+  expect tab.value("Look back") == "0"
+  tab.pointer_down()
+  tab.point_at("Look back", 10.5 * hour_width, 30.0)
+  expect tab.attribute(css(".cursor"), "x") == "100"
+  tab.pointer_up()
+  tab.point_at("Look back", 30.5 * hour_width, 30.0)
+  tab.press("right")
+  expect tab.attribute(css(".cursor"), "x") == "110"
+}
+
 fn gauges(tab: BrowserTab) -> List<Text> { tab.texts(css(".gauges dd")) }
 fn tried_hour(tab: BrowserTab) -> Text { tab.texts(css(".banner, .air")).join(" ") }
 
@@ -242,7 +257,7 @@ test "a swipe that scrolls changes nothing else, wherever it starts and however 
   set_time_limit(120s)
   tab = on_a_phone(each(false, true))
   before = tab.screen()
-  for start in [".rhythm input", ".gauges", ".weeks", ".care .segmented[aria-label=Shade]"] {
+  for start in [".rhythm input", ".gauges", ".diary .weeks", ".care .segmented[aria-label=Shade]"] {
     for path in scrolls {
       // The chart's cursor is at the far right, until an hour is picked.
       for share in (if start == ".rhythm input" { [0.5, 0.99] } else { [0.5] }) {
