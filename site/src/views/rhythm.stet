@@ -12,8 +12,8 @@ const plot_width = 480
 // The plot runs from 0 at the top, for a full store or a full reserve, down to this.
 const plot_height = 90
 
-// A finger that's about to scroll the page may first stray sideways by up to this many pixels.
-const wobble = 10.0
+// How many pixels a finger can stray before Chromium decides whether it's scrolling the page.
+const wobble = 15.0
 
 // The plot has so many columns of an hour each, and the last is for the hour before `end`.
 data Axis { columns: Int, end: Int }

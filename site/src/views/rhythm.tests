@@ -250,6 +250,7 @@ const scrolls: List<List<(F64, F64)>> = [
   [(0.0, 90.0)],
   [(-40.0, -90.0)],
   [(6.0, 0.0), (6.0, -90.0)],
+  [(-14.0, 0.0), (0.0, 0.0), (0.0, -90.0)],
   [(0.0, -60.0), (-120.0, -60.0)],
 ]
 
