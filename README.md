@@ -75,12 +75,17 @@ It's written in Stet, whose pages are experimental. It has only been tried in Ch
   told "Give it more light" when it had no shade, or "Keep the frost out" whatever its window.
 - **An edited save that stays self-consistent is believed,** so someone can turn a scorched week
   plump, or give themselves their trials back.
-- **Tabs reach each other through the browser's storage.** While that's blocked or full, each has its
-  own garden and its own clock.
+- **Tabs reach each other through the browser's storage.** While that refuses their saves, each has
+  its own garden and its own clock.
 - **Saves are in the browser's ordinary storage.** A browser that's killed can lose its last minute
-  of them, which may be several weeks. A tab that's still running the page from before trials drops
-  the trial and its count when it saves. One from before breaths forgets who has had tonight's, and
-  can't read a save from the first few hours of a week that began with a breath.
+  of them, which may be several weeks.
+- **Two windows that save at the same moment may lose one's change,** with no warning. That's
+  likeliest while one of them is playing at "Fast".
+- **A rollback may lose data.** The page from before trials drops the trial and its count when it
+  saves. The one from before breaths forgets who has had tonight's, and can't read a save from the
+  first few hours of a week that began with a breath.
+- **There's no way back to a save that can't be read.** The first change to the new season replaces
+  it, without asking.
 
 ## The rules that it keeps
 
@@ -165,7 +170,7 @@ These are **only tested**.
 - That a week's note which gives both carbon and sugar has at least six carbon to each sugar.
 - Everything that's drawn or said, the controls, and that a saved garden opens as it was left.
 - That opening the page changes no save, and that one tab's controls don't undo another's. If two
-  tabs save at the same moment, though, one's change can be lost (see REVIEWS.md).
+  tabs save at the same moment, though, one's change can be lost (see Limits).
 - That the clock never runs in a hidden tab, or after it has been stopped in any tab.
 - That tabs share one trial and one count, and that a new season or an older save has eight.
 - That starting the clock closes a trial.
@@ -192,6 +197,7 @@ These are **only tested**.
 - A breath doesn't open shut pores or wait for them, since carbon comes in only through open ones. It
   can still be given then, or to a full store, and it marks a trial's result even if it's all lost.
 - When a store has room for only part of an hour's carbon, the caption counts the window's first.
+- "To dawn" and "To dusk" count every click, however quick, since two can't end two weeks.
 - Advice takes no account of breaths, and never suggests one.
 - Only one season is kept, so the page asks before it starts another, even once this one is over.
 - A season opens on its second night, so that there's a rhythm to see. The first season's weather
