@@ -1,8 +1,8 @@
 import test_tabs { BrowserTab, css, open_tab, wait }
 
-with test_tabs
+import ./page_helpers { finish_weeks, time }
 
-fn time(tab: BrowserTab) -> Text { tab.texts(css(".time > *")).join(" ") }
+with test_tabs
 
 test "the clock runs from the start, pauses, and can go faster" {
   tab = open_tab("/")
@@ -51,7 +51,7 @@ test "the clock waits at the end of a week until it's started again" {
 
 test "the forecast and the sky follow the week" {
   tab = open_tab("/")
-  for _ in 0..3 { tab.click("Finish week") }
+  finish_weeks(tab, 3)
   expect tab.texts(css(".forecast .past")) == ["Mild", "Mild", "Sunny"]
   expect tab.texts(css(".forecast [aria-current=true]")) == ["Rain"]
   expect tab.count(css(".sky.rainy")) == 1
@@ -68,7 +68,7 @@ test "the window opens as far as it's set, but only at night" {
 test "a rosette gains five leaves a week, which show how the week went" {
   tab = open_tab("/")
   expect tab.count(css(".sill .leaf[data-week]")) == 0
-  for _ in 0..3 { tab.click("Finish week") }
+  finish_weeks(tab, 3)
 
   // With no shade, the third week's sun is too much for a Turncoat, and any sun is for a Thimble.
   expect tab.count(css(".potted.moonjar [data-week] .blade.plump")) == 15
@@ -129,7 +129,7 @@ test "the keys do what the guide says" {
 
 test "the keys can't restart a season that's over" {
   tab = open_tab("/")
-  for _ in 0..12 { tab.press("f") }
+  finish_weeks(tab, 12)
   ended = tab.screen()
   for key in ["p", "d", "f", "t", "w", "b"] { tab.press(key) }
   wait(1m)
@@ -147,7 +147,7 @@ test "the page fits a phone, a tablet and a laptop" {
 
 test "an open trial fits them too, and comes into sight" {
   tab = open_tab("/")
-  for _ in 0..8 { tab.click("Finish week") }
+  finish_weeks(tab, 8)
   for width in [340, 390, 700, 1000, 1400] {
     tab.resize(width, 800)
     tab.press("t")

@@ -2,9 +2,9 @@ import json
 import random
 import test_tabs { BrowserTab, css, open_blank_tab, open_tab, wait }
 
-with test_tabs
+import ./page_helpers { controls, finish_weeks, gauges, time }
 
-fn time(tab: BrowserTab) -> Text { tab.texts(css(".time > *")).join(" ") }
+with test_tabs
 
 test "a reload keeps the plants, their care and the hour, with the clock stopped" {
   tab = open_tab("/")
@@ -32,7 +32,7 @@ test "two tabs share one garden, and its clock never runs double" {
 
   first.click("Linen")
   second.click("Twice")
-  expect first.texts(css(".care [aria-pressed=true]")) == ["Twice", "Linen", "Ajar"]
+  expect controls(first) == ["Twice", "Linen", "Ajar"]
 }
 
 test "reopening a trial, or Play and then Pause, stops a clock that another tab started" {
@@ -212,12 +212,12 @@ test "choosing the watering doesn't undo a shade that another tab has just chose
   tab = open_tab("/")
   tab.click("Finish week")
   click_unaware(tab, "Linen", "Twice")
-  expect tab.texts(css(".care [aria-pressed=true]")) == ["Twice", "Linen", "Ajar"]
+  expect controls(tab) == ["Twice", "Linen", "Ajar"]
 }
 
 test "a tab that's behind does to the garden just what one that's up to date would" {
-  controls = ["Twice", "Linen", "Wide", "Water now", "Finish week"]
-  (first, second) = (each(controls), each(controls))
+  buttons = ["Twice", "Linen", "Wide", "Water now", "Finish week"]
+  (first, second) = (each(buttons), each(buttons))
   (behind, current) = (open_tab("/"), open_tab("/", browser: "another"))
   behind.click("Finish week")
   current.click("Finish week")
@@ -277,7 +277,7 @@ test "a tab that's behind copes with finding a shorter trial than the one that i
   tab.type("Hour of the trial", "139")
   tab.store(:local, "windowsill", shorter, is_heard: false)
   tab.click(each("Twice", "Water now", "To dawn"))
-  expect tab.is_visible("132 hours tried") and tab.texts(css(".gauges dd"))[0] == "72 of 72"
+  expect tab.is_visible("132 hours tried") and gauges(tab)[0] == "72 of 72"
 }
 
 test "a tab that's looking back copes with a new season from another" {
@@ -324,7 +324,7 @@ test "a saved garden is refused if its latest hour disagrees with the plant" {
 
   // A new season opens with 20 in the store.
   shown = if acid == 60 { 60 } else { 20 }
-  expect tab.texts(css(".gauges dd"))[0] == "{shown} of 72"
+  expect gauges(tab)[0] == "{shown} of 72"
   expect tab.texts(css(".ledger"))[0].ends_with(" {shown} in the store")
 }
 
@@ -333,7 +333,7 @@ const unreadable_notice =
 
 test "a saved garden that can't be read isn't replaced behind the gardener's back" {
   tab = open_tab("/")
-  for _ in 0..3 { tab.click("Finish week") }
+  finish_weeks(tab, 3)
   honest = tab.stored(:local, "windowsill") else panic("nothing was saved")
   damaged = honest.replace(`"ajar"`, `"agape"`)
   tab.store(:local, "windowsill", damaged)
@@ -373,7 +373,7 @@ test "a garden that was saved before weeks remembered their care still opens" {
   tab = open_tab("/")
   tab.click("Finish week")
   before = tab.screen()
-  controls = "It ended with watering Once, shade None, window Ajar.\n"
+  settings = "It ended with watering Once, shade None, window Ajar.\n"
   older = (tab.stored(:local, "windowsill") else panic("nothing was saved"))
     .replace(`,"controls":{"watering":"weekly","shade":"bare","vent":"ajar"}`, "")
     .replace(`,"controls":null`, "")
@@ -383,7 +383,7 @@ test "a garden that was saved before weeks remembered their care still opens" {
   tab.reload()
 
   // All that's missing is the line about the controls, which aren't known.
-  expect tab.screen() == before.replace(controls, "") and before.contains(controls)
+  expect tab.screen() == before.replace(settings, "") and before.contains(settings)
 }
 
 test "the garden goes on growing when the browser can't save it" {

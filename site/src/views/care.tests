@@ -1,8 +1,8 @@
 import test_tabs { BrowserTab, css, open_tab, wait }
 
-with test_tabs
+import ../page_helpers { controls, finish_weeks, gauges, paused_after, text }
 
-fn chosen(tab: BrowserTab) -> List<Text> { tab.texts(css(".care [aria-pressed=true]")) }
+with test_tabs
 
 test "watering and shade belong to one plant, and the window to all of them" {
   tab = open_tab("/")
@@ -10,14 +10,14 @@ test "watering and shade belong to one plant, and the window to all of them" {
   tab.click("Twice")
   tab.click("Linen")
   tab.click("Wide")
-  expect chosen(tab) == ["Twice", "Linen", "Wide"]
+  expect controls(tab) == ["Twice", "Linen", "Wide"]
   expect tab.texts(css(".care .sunlight, .care .fresh"))
     == ["It gets 35% of the sun.", "Up to 7 carbon an hour."]
   expect tab.count(css(".blind.linen")) == 1 and tab.count(css(".blind.bare")) == 3
 
   tab.click(css(".potted.turncoat .damp"))
   expect tab.is_visible("Shade Turncoat")
-  expect chosen(tab) == ["Once", "None", "Wide"]
+  expect controls(tab) == ["Once", "None", "Wide"]
 }
 
 test "the watering control says on which nights the chosen plant's can comes" {
@@ -66,7 +66,7 @@ test "the labels show each plant's pores, store and weeks" {
 
 test "there's nothing to set once the season is over" {
   tab = open_tab("/")
-  for _ in 0..12 { tab.click("Finish week") }
+  finish_weeks(tab, 12)
   expect ["Water now", "Gauze", "Wide", "Play", "Finish week"].all(name => tab.is_disabled(name))
 }
 
@@ -78,15 +78,7 @@ test "a blind comes down in the pane behind its own plant" {
   expect tab.attribute(css(".foliage .potted.thimble"), "transform") == "translate(700 280)"
 }
 
-fn paused_after(weeks: Int) -> BrowserTab {
-  tab = open_tab("/")
-  tab.click("Pause")
-  for _ in 0..weeks { tab.click("Finish week") }
-  tab
-}
-
-fn text(tab: BrowserTab, selector: Str) -> Text { tab.texts(css(selector)).join(" ") }
-fn store(tab: BrowserTab) -> Text { tab.texts(css(".gauges dd"))[0] }
+fn store(tab: BrowserTab) -> Text { gauges(tab)[0] }
 
 fn play_for(tab: BrowserTab, hours: Int) {
   tab.click("Play")
@@ -118,7 +110,7 @@ test "a breath arrives in the next hour, and counts as carbon of the night" {
   expect text(tab, ".time strong") == "22:00" and store(tab) == "20 of 72"
   expect text(tab, ".breath-note") == "A breath is on its way."
   tab.click("To dawn")
-  expect tab.texts(css(".gauges dd"))[..2] == ["66 of 72", "66%"]
+  expect gauges(tab)[..2] == ["66 of 72", "66%"]
   expect text(tab, ".ledger").starts_with("126 carbon breathed in = 10 sugar")
   tab.press("2")
   expect text(tab, ".ledger").starts_with("96 carbon breathed in")
@@ -198,7 +190,7 @@ test "it takes all seven breaths to keep a shut-in Moonjar plump" {
 test "there are no breaths once the season is over, and a new one has all four" {
   tab = paused_after(0)
   tab.press("b")
-  for _ in 0..12 { tab.click("Finish week") }
+  finish_weeks(tab, 12)
   expect text(tab, ".time strong") == "18:00" and text(tab, ".breath-note") == "The season is over."
   expect can_breathe_on(tab) == "" and b_does_nothing(tab)
   tab.click("Start over")

@@ -1,8 +1,8 @@
-import test_tabs { BrowserTab, css, open_tab }
+import test_tabs { css, open_tab }
+
+import ../page_helpers { finish_weeks, text }
 
 with test_tabs
-
-fn text(tab: BrowserTab, selector: Str) -> Text { tab.texts(css(selector)).join("") }
 
 test "a new plant's record is empty, and its carbon adds up" {
   tab = open_tab("/")
@@ -40,7 +40,7 @@ test "a plump week's note names the carbon that it took by day" {
 
 test "a note names the carbon that was left over from earlier, before any tip" {
   tab = open_tab("/")
-  for _ in 0..4 { tab.click("Finish week") }
+  finish_weeks(tab, 4)
   tab.click(css(".label.turncoat"))
   tab.click("4 times")
   tab.click("Finish week")
@@ -56,7 +56,7 @@ test "a note names the carbon that was left over from earlier, before any tip" {
 
 test "picking a week picks out its leaves, until it's pressed again or the plant changes" {
   tab = open_tab("/")
-  for _ in 0..3 { tab.click("Finish week") }
+  finish_weeks(tab, 3)
   tab.click(css(".week:nth-of-type(2)"))
   expect text(tab, ".note").starts_with("Week 2, mild.")
   expect tab.count(css(".from-above .leaf:not(.faded)")) == 5
@@ -72,7 +72,7 @@ test "picking a week picks out its leaves, until it's pressed again or the plant
 test "the record says when flowering is out of reach" {
   tab = open_tab("/")
   tab.click(css(".label.thimble"))
-  for _ in 0..4 { tab.click("Finish week") }
+  finish_weeks(tab, 4)
   expect text(tab, ".progress") == "1 plump week. 8 more, and it will flower."
   tab.click("Finish week")
   expect text(tab, ".progress") == "1 plump week. It needed 9 to flower this season."

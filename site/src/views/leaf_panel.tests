@@ -1,9 +1,8 @@
-import test_tabs { BrowserTab, css, open_tab, wait }
+import test_tabs { css, open_tab, wait }
+
+import ../page_helpers { caption, finish_weeks, gauges }
 
 with test_tabs
-
-fn gauges(tab: BrowserTab) -> List<Text> { tab.texts(css(".gauges dd")) }
-fn caption(tab: BrowserTab) -> Text { tab.texts(css(".leaf-panel figcaption")).join("") }
 
 // The clock has to be running slowly.
 fn watch(hours: Int) { wait(800ms * hours + 1ms) }
@@ -69,7 +68,7 @@ test "a well-watered Tippler rests by night and breathes by day" {
 test "the water gauge and the leaf's water line fall together" {
   tab = open_tab("/")
   tab.click("Never")
-  for _ in 0..4 { tab.click("Finish week") }
+  finish_weeks(tab, 4)
   expect gauges(tab)[1] == "0%" and caption(tab).starts_with("It's too thirsty")
   expect tab.attribute(css(".cutaway .water"), "y") == "216"
 
@@ -84,7 +83,7 @@ test "the water gauge and the leaf's water line fall together" {
 test "the hour that empties a store in strong sun says that the rest of the light burned" {
   tab = open_tab("/")
   tab.click(css(".label.thimble"))
-  for _ in 0..2 { tab.click("Finish week") }
+  finish_weeks(tab, 2)
   tab.click("To dawn")
   tab.click("Play")
 
@@ -140,7 +139,7 @@ test "the caption says how much of a breath a nearly full store had room for" {
 
 test "the caption says when shut pores kept a breath out, in a trial and then for real" {
   tab = open_tab("/")
-  for _ in 0..5 { tab.click("Finish week") }
+  finish_weeks(tab, 5)
   for button in ["Wide", "Breathe on it", "Try this week"] { tab.click(button) }
   told = "The air is too cold, so its pores stay shut. Your breath couldn't get in."
   tab.type("Hour of the trial", "0")

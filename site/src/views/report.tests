@@ -1,14 +1,16 @@
 import test_tabs { BrowserTab, css, open_tab, wait }
 
+import ../page_helpers { finish_weeks, text }
+
 with test_tabs
 
-fn bulletin(tab: BrowserTab) -> Text { tab.texts(css(".bulletin p")).join("") }
+fn bulletin(tab: BrowserTab) -> Text { text(tab, ".bulletin p") }
 
 test "a week ends with a verdict on each plant, and the next week's weather" {
   tab = open_tab("/")
   expect bulletin(tab) == "This week: mild. Gentle sun, and cool, damp nights."
   expect tab.count(css(".verdict")) == 0
-  for _ in 0..2 { tab.click("Finish week") }
+  finish_weeks(tab, 2)
   expect bulletin(tab).starts_with("Coming up: sunny.")
   expect tab.texts(css(".verdict strong"))
     == ["Moonjar: Plump", "Turncoat: Plump", "Tippler: Scorched", "Thimble: Scorched"]
@@ -40,7 +42,7 @@ test "a plant with no shade isn't told to have more light" {
   tab = open_tab("/")
   tab.click("Shut")
   tab.click("Linen")
-  for _ in 0..3 { tab.click("Finish week") }
+  finish_weeks(tab, 3)
 
   // Following a week's advice doesn't change it.
   tab.click("None")
@@ -59,7 +61,7 @@ test "a plant with no shade isn't told to have more light" {
 test "a plant that has the most water there is isn't told to have more" {
   tab = open_tab("/")
   tab.click("Never")
-  for _ in 0..3 { tab.click("Finish week") }
+  finish_weeks(tab, 3)
   tab.click("4 times")
   tab.click("Finish week")
   expect tab.is_visible("The soil is sodden.")
@@ -74,7 +76,7 @@ test "after a dry wind, the advice offers only the water and the window that are
   )
   tab = open_tab("/")
   tab.click("Twice")
-  for _ in 0..8 { tab.click("Finish week") }
+  finish_weeks(tab, 8)
   tab.click("Wide")
   for _ in 0..12 { tab.press("d") }
   tab.click(watering)
@@ -86,7 +88,7 @@ test "after a dry wind, the advice offers only the water and the window that are
 // Begins the frosty sixth week with the window wide, and then sets it for the rest.
 fn after_frost(nights: Int, window: Str) -> BrowserTab {
   tab = open_tab("/")
-  for _ in 0..5 { tab.click("Finish week") }
+  finish_weeks(tab, 5)
   tab.click("Wide")
   for _ in 0..2 * nights { tab.press("d") }
   tab.click(window)
@@ -122,21 +124,21 @@ test "a plant flowers in its ninth plump week, with a bell for each" {
   tab.click(css(".label.thimble"))
   tab.click("Linen")
   tab.click("Twice")
-  for _ in 0..8 { tab.click("Finish week") }
+  finish_weeks(tab, 8)
   expect tab.count(css(".flowers")) == 0
   tab.click("Finish week")
   expect tab.count(css(".flowers.thimble .bell")) == 9
   expect tab.is_visible("9 plump weeks. It's in flower.")
 
   // Left alone, Moonjar has 8 plump weeks, Turncoat 6 and Tippler 2.
-  for _ in 0..3 { tab.click("Finish week") }
+  finish_weeks(tab, 3)
   expect bulletin(tab) == "The season is over. Thimble flowered, with 28 of 48 weeks plump."
 }
 
 test "another season starts with new plants and the weeks in a new order" {
   tab = open_tab("/")
   first_weeks = tab.texts(css(".forecast li"))
-  for _ in 0..12 { tab.click("Finish week") }
+  finish_weeks(tab, 12)
   expect bulletin(tab).starts_with("The season is over. None flowered")
   tab.click(css(".week:nth-of-type(5)"))
   tab.click("Grow another season")
@@ -159,7 +161,7 @@ test "starting over in the middle of a season asks first" {
 
 test "growing another season asks first too, since it ends the finished plants" {
   tab = open_tab("/")
-  for _ in 0..12 { tab.click("Finish week") }
+  finish_weeks(tab, 12)
   finished = tab.stored(:local, "windowsill")
   tab.click("Grow another season")
   expect tab.is_visible("These four plants and their records will be lost.")
@@ -169,7 +171,7 @@ test "growing another season asks first too, since it ends the finished plants" 
 
 test "a plump week that ends in thirst comes with a warning" {
   tab = open_tab("/")
-  for _ in 0..10 { tab.click("Finish week") }
+  finish_weeks(tab, 10)
   expect tab.texts(css(".label.turncoat .doing")) == ["Thirsty"]
   expect tab.texts(css(".verdict"))[1] == "Turncoat: Plump But now it's thirsty."
 }
@@ -180,7 +182,7 @@ test "the season's result names every plant that flowered" {
   tab.click(css(".label.thimble"))
   tab.click("Linen")
   tab.click("Twice")
-  for _ in 0..12 { tab.click("Finish week") }
+  finish_weeks(tab, 12)
   expect bulletin(tab).contains("Moonjar and Thimble flowered, with 30 of 48 weeks plump.")
   expect tab.count(css(".flowers.moonjar .bell")) == 10 and tab.count(css(".bell")) == 22
 }

@@ -1,6 +1,7 @@
 import json
 import test_tabs { BoundingBox, BrowserTab, css, open_blank_tab, open_tab, wait }
 
+import ../page_helpers { finish_weeks, gauges, text }
 import ../rules/garden { Garden, first_forecast }
 
 with test_tabs
@@ -40,7 +41,7 @@ test "looking back stops the clock and rewinds the leaf, until time moves on" {
   expect tab.texts(css(".time strong")) == ["22:00"]
   expect tab.texts(css(".air")) == ["05:00 to 06:00 · 16°C, damp air"]
   expect tab.count(css(".acid .filled")) == 60
-  expect tab.texts(css(".gauges dd"))[2] == "0, needs 49"
+  expect gauges(tab)[2] == "0, needs 49"
   tab.click("Back to now")
   expect tab.count(css(".acid .filled")) == 20
 
@@ -109,8 +110,7 @@ test "the mouse looks back while its button is held, and the keys go on from the
   expect tab.attribute(css(".cursor"), "x") == "110"
 }
 
-fn gauges(tab: BrowserTab) -> List<Text> { tab.texts(css(".gauges dd")) }
-fn tried_hour(tab: BrowserTab) -> Text { tab.texts(css(".banner, .air")).join(" ") }
+fn tried_hour(tab: BrowserTab) -> Text { text(tab, ".banner, .air") }
 
 test "a trial's chart has every hour that was tried, and opens where the store is fullest" {
   tab = open_tab("/")
@@ -138,7 +138,7 @@ test "a trial's chart has every hour that was tried, and opens where the store i
 
 test "a trial between weeks charts the whole of the coming one" {
   tab = open_tab("/")
-  for _ in 0..5 { tab.click("Finish week") }
+  finish_weeks(tab, 5)
   tab.click("Wide")
   tab.click("Try this week")
   tab.type("Hour of the trial", "20")

@@ -1,8 +1,9 @@
 import test_tabs { BrowserTab, css, open_tab, wait }
 
+import ../page_helpers { finish_weeks, paused_after, text }
+
 with test_tabs
 
-fn text(tab: BrowserTab, selector: Str) -> Text { tab.texts(css(selector)).join(" ") }
 fn verdicts(tab: BrowserTab) -> List<Text> { tab.texts(css(".result > button strong")) }
 
 // Sugar, burning light, thirsty hours, sodden hours and carbon by day.
@@ -11,13 +12,6 @@ fn figures(tab: BrowserTab, plant: Str) -> List<Text> { tab.texts(css(".result.{
 fn out_of_date(tab: BrowserTab) -> List<Text> {
   names: List<Text> = ["moonjar", "turncoat", "tippler", "thimble"]
   names.filter(name => text(tab, ".result.{name} .mark") == "Out of date")
-}
-
-fn paused_after(weeks: Int) -> BrowserTab {
-  tab = open_tab("/")
-  tab.click("Pause")
-  for _ in 0..weeks { tab.click("Finish week") }
-  tab
 }
 
 test "a trial stops the clock, and shows the week that the record then gets" {
@@ -130,7 +124,7 @@ test "a trial says when a week would end a plant's chance, or bring it into flow
   expect text(tab, ".turncoat .prospect") == "This week would end its chance of flowering."
   expect tab.count(css(".moonjar .prospect, .tippler .prospect")) == 0
 
-  for _ in 0..3 { tab.click("Finish week") }
+  finish_weeks(tab, 3)
   tab.click("Twice")
   tab.click("Gauze")
   tab.click("Try this week")
