@@ -2,7 +2,7 @@ import json
 import random
 import test_tabs { BrowserTab, css, open_blank_tab, open_tab, wait }
 
-import ./page_helpers { controls, finish_weeks, gauges, time }
+import ./page_helpers { controls, finish_weeks, gauges, paused_after, text, time }
 
 with test_tabs
 
@@ -397,4 +397,16 @@ test "the garden goes on growing when the browser can't save it" {
 test "no run of clicks makes the page panic" {
   set_time_limit(120s)
   open_tab("/").run_random_steps(150)
+}
+
+test "a reload forgets the pace and the chosen plant" {
+  tab = paused_after(0)
+  tab.click("Fast")
+  tab.click(css(".label.tippler"))
+  tab.click("Play")
+  wait(161ms)
+  tab.click("Pause")
+  tab.reload()
+  expect time(tab) == "23:00 Week 1, night 2" and tab.is_visible("Play")
+  expect text(tab, ".clock [aria-pressed=true]") == "Slow" and tab.is_visible("Shade Moonjar")
 }

@@ -13,6 +13,12 @@ pub fn finish_weeks(tab: BrowserTab, weeks: Int) {
   for _ in 0..weeks { tab.click("Finish week") }
 }
 
+// Chooses a plant, and presses each of these buttons for it.
+pub fn give(tab: BrowserTab, plant: Str, buttons: [Str]) {
+  tab.click(css(".label.{plant}"))
+  for button in buttons { tab.click(button) }
+}
+
 // The words of all that matches, with a space between one element's and the next's.
 pub fn text(tab: BrowserTab, selector: Str) -> Text { tab.texts(css(selector)).join(" ") }
 

@@ -1,5 +1,7 @@
 import test_tabs { BrowserTab, css, open_tab, wait }
 
+import ../page_helpers { caption, paused_after, time }
+
 with test_tabs
 
 fn weeks_ended(tab: BrowserTab) -> Int { tab.count(css(".forecast .past")) }
@@ -57,4 +59,13 @@ test "presses a second apart each finish one week, and keys do so however quick 
     press_finish(tab, second)
     expect weeks_ended(tab) == 2 * (i + 1)
   }
+}
+
+test "both clicks of a double click on the way to dawn count" {
+  tab = paused_after(0)
+  expect tab.is_visible("The soil is damp.")
+  tab.double_click(css(".twilight"))
+  expect time(tab) == "18:00 Week 1, night 3" and tab.is_visible("The soil is dry.")
+  expect caption(tab)
+    == "Its pores are shut against the day. The store is empty, but it can bear this light."
 }

@@ -1,6 +1,6 @@
 import test_tabs { css, open_tab }
 
-import ../page_helpers { finish_weeks, text }
+import ../page_helpers { finish_weeks, give, paused_after, text }
 
 with test_tabs
 
@@ -110,4 +110,12 @@ test "a week's note has its five gauges, and the controls that it ended with" {
   tab.click(css(".week:nth-of-type(1)"))
   expect tab.texts(css(".diary .tallies dd")) == first_week
   expect text(tab, ".settings") == "It ended with watering Once, shade None, window Ajar."
+}
+
+test "a scorched week's note says what shut the pores by night" {
+  tab = paused_after(2)
+  give(tab, "tippler", ["Twice"])
+  tab.click("Finish week")
+  expect text(tab, ".note")
+    == "Week 3, sunny. The sun kept shining after its store ran out, and burned the tips. Its pores were shut by a turn to day breathing for 12 hours. Give it more shade."
 }

@@ -1,6 +1,6 @@
 import test_tabs { css, open_tab, wait }
 
-import ../page_helpers { caption, finish_weeks, gauges }
+import ../page_helpers { caption, finish_weeks, gauges, paused_after, text }
 
 with test_tabs
 
@@ -147,4 +147,13 @@ test "the caption says when shut pores kept a breath out, in a trial and then fo
   tab.click("Play")
   watch(1)
   expect caption(tab) == told and gauges(tab)[0] == "0 of 72"
+}
+
+test "a dry wind through a wide window shuts every plant's pores, and the caption says why" {
+  tab = paused_after(8)
+  tab.click("Wide")
+  tab.click("To dawn")
+  expect tab.texts(css(".label .doing")) == List.filled(4, Text("Air too dry"))
+  expect text(tab, ".air") == "05:00 to 06:00 · 14°C, very dry air"
+  expect caption(tab) == "The air is too dry to risk on this much water, so its pores stay shut."
 }

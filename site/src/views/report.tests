@@ -1,6 +1,6 @@
 import test_tabs { BrowserTab, css, open_tab, wait }
 
-import ../page_helpers { finish_weeks, text }
+import ../page_helpers { finish_weeks, give, paused_after, text }
 
 with test_tabs
 
@@ -195,4 +195,21 @@ test "the verdicts lie in front of the window" {
   expect tab.bounding_box(css(".verdicts")).y > tab.bounding_box(css(".sill")).y
   tab.click(css(".verdicts li:nth-child(3) .verdict"))
   expect tab.is_visible("Shade Tippler")
+}
+
+test "all four flower with the right care, and three if Tippler isn't watered more at the end" {
+  (watering, result) = each(
+    ("Twice", "All four flowered, with 41 of 48 weeks plump."),
+    ("Once", "Moonjar, Turncoat and Thimble flowered, with 39 of 48 weeks plump."),
+  )
+  tab = paused_after(0)
+  give(tab, "moonjar", ["Twice"])
+  give(tab, "turncoat", ["Gauze"])
+  give(tab, "tippler", ["Linen"])
+  give(tab, "thimble", ["Twice", "Linen"])
+  finish_weeks(tab, 10)
+  give(tab, "turncoat", ["Twice", "Linen"])
+  give(tab, "tippler", [watering])
+  finish_weeks(tab, 2)
+  expect bulletin(tab) == "The season is over. {result}"
 }

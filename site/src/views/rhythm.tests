@@ -1,7 +1,7 @@
 import json
 import test_tabs { BoundingBox, BrowserTab, css, open_blank_tab, open_tab, wait }
 
-import ../page_helpers { finish_weeks, gauges, text }
+import ../page_helpers { finish_weeks, gauges, paused_after, text, time }
 import ../rules/garden { Garden, first_forecast }
 
 with test_tabs
@@ -296,4 +296,13 @@ test "after a scroll, the keys go on from the hour that's shown, and a finger pi
   tab.finger_up()
   tab.press("right")
   expect tab.value(slider) == "{first + 23}"
+}
+
+test "a trial of just two days names each dusk and dawn" {
+  tab = paused_after(0)
+  for _ in 0..8 { tab.press("d") }
+  expect time(tab) == "18:00 Week 1, night 6"
+  tab.press("t")
+  expect tab.is_visible("48 hours tried")
+  expect tab.texts(css(".tick")) == ["Dusk", "Dawn", "Dusk", "Dawn"]
 }
