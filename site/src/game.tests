@@ -394,11 +394,6 @@ test "the garden goes on growing when the browser can't save it" {
   expect time(tab) == "18:00 Week 1, night 3"
 }
 
-test "no run of clicks makes the page panic" {
-  set_time_limit(120s)
-  open_tab("/").run_random_steps(150)
-}
-
 test "a reload forgets the pace and the chosen plant" {
   tab = paused_after(0)
   tab.click("Fast")

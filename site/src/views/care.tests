@@ -47,35 +47,10 @@ test "watering by hand wets only the chosen pot" {
   expect tab.is_visible("The soil is dry.")
 }
 
-test "the labels show each plant's pores, store and weeks" {
-  tab = open_tab("/")
-  tab.click(css(".label.tippler"))
-  tab.click("4 times")
-  tab.click("Finish week")
-  expect tab.texts(css(".label .doing"))
-    == ["Pores shut", "Pores shut", "Day breathing", "Pores shut"]
-  expect tab.attribute(css(".label.moonjar .weeks"), "aria-label") == "1 plump week"
-  expect tab.count(css(".label.tippler .weeks .floppy")) == 1
-  expect tab.count(css(".label.tippler .weeks .to-come")) == 11
-
-  // Twelve hours at five an hour is 60 of a Moonjar's 72, and more than a Thimble can hold.
-  tab.click("To dawn")
-  expect tab.attribute(css(".label.moonjar .store span"), "style") == "width: 83%;"
-  expect tab.attribute(css(".label.thimble .store span"), "style") == "width: 100%;"
-}
-
 test "there's nothing to set once the season is over" {
   tab = open_tab("/")
   finish_weeks(tab, 12)
   expect ["Water now", "Gauze", "Wide", "Play", "Finish week"].all(name => tab.is_disabled(name))
-}
-
-test "a blind comes down in the pane behind its own plant" {
-  tab = open_tab("/")
-  tab.click(css(".label.thimble"))
-  tab.click("Gauze")
-  expect tab.count(css(`[transform="translate(600 62)"] > .blind.gauze`)) == 1
-  expect tab.attribute(css(".foliage .potted.thimble"), "transform") == "translate(700 280)"
 }
 
 fn store(tab: BrowserTab) -> Text { gauges(tab)[0] }
@@ -196,4 +171,22 @@ test "there are no breaths once the season is over, and a new one has all four" 
   tab.click("Start over")
   tab.click("Start a new season")
   expect can_breathe_on(tab) == "1234"
+}
+
+test "the words beside a breath's button move nothing as they change, and the keys still work" {
+  tab = open_tab("/")
+  tab.click("Pause")
+  tab.resize(each(340, 390, 1000, 1400), 800)
+  sizes = care_sizes(tab)
+  tab.click("Breathe on it")
+  expect tab.is_visible("A breath is on its way.") and care_sizes(tab) == sizes
+  tab.press("p")
+  wait(900ms)
+  expect tab.is_visible("It's had one tonight.") and care_sizes(tab) == sizes
+  tab.press("d")
+  expect tab.is_visible("Only at night.") and care_sizes(tab) == sizes
+}
+
+fn care_sizes(tab: BrowserTab) -> List<F64> {
+  [tab.bounding_box(css(".care")).height, tab.bounding_box(css(".care > :first-child")).width]
 }

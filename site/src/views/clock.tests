@@ -4,6 +4,51 @@ import ../page_helpers { caption, paused_after, time }
 
 with test_tabs
 
+test "the clock runs from the start, pauses, and can go faster" {
+  tab = open_tab("/")
+  expect time(tab) == "22:00 Week 1, night 2"
+  wait(1700ms)
+  expect tab.count(css(".page.playing")) == 1
+  tab.click("Pause")
+  expect tab.count(css(".page.playing")) == 0
+  wait(1m)
+  expect time(tab) == "00:00 Week 1, night 2"
+  tab.click("Fast")
+  tab.click("Play")
+  wait(1700ms)
+  expect time(tab) == "10:00 Week 1, day 2"
+}
+
+test "the clock skips to dawn, to dusk and to the end of the week" {
+  tab = open_tab("/")
+  tab.click("To dawn")
+  expect time(tab) == "06:00 Week 1, day 2"
+  tab.click("To dusk")
+  expect time(tab) == "18:00 Week 1, night 3"
+  tab.click("Finish week")
+  expect time(tab) == "18:00 Week 2, night 1"
+}
+
+test "a double click finishes one week, and a click a second later finishes another" {
+  tab = open_tab("/")
+  tab.click("Pause")
+  tab.double_click("Finish week")
+  expect time(tab) == "18:00 Week 2, night 1"
+  expect tab.attribute(css(".verdicts"), "aria-label") == "How week 1 went"
+  wait(1s)
+  tab.click("Finish week")
+  expect time(tab) == "18:00 Week 3, night 1"
+}
+
+test "both clicks of a double click on the way to dawn count" {
+  tab = paused_after(0)
+  expect tab.is_visible("The soil is damp.")
+  tab.double_click(css(".twilight"))
+  expect time(tab) == "18:00 Week 1, night 3" and tab.is_visible("The soil is dry.")
+  expect caption(tab)
+    == "Its pores are shut against the day. The store is empty, but it can bear this light."
+}
+
 fn weeks_ended(tab: BrowserTab) -> Int { tab.count(css(".forecast .past")) }
 
 // What a person may mean as one press.
@@ -59,13 +104,4 @@ test "presses a second apart each finish one week, and keys do so however quick 
     press_finish(tab, second)
     expect weeks_ended(tab) == 2 * (i + 1)
   }
-}
-
-test "both clicks of a double click on the way to dawn count" {
-  tab = paused_after(0)
-  expect tab.is_visible("The soil is damp.")
-  tab.double_click(css(".twilight"))
-  expect time(tab) == "18:00 Week 1, night 3" and tab.is_visible("The soil is dry.")
-  expect caption(tab)
-    == "Its pores are shut against the day. The store is empty, but it can bear this light."
 }

@@ -13,7 +13,7 @@ test "a new plant's record is empty, and its carbon adds up" {
     == "80 carbon breathed in = 10 sugar × 6 + 0 toward the next + 20 in the store"
 }
 
-test "each week is listed, and the latest is explained" {
+test "the record lists each week, and explains the latest" {
   tab = open_tab("/")
   tab.click("Finish week")
   expect text(tab, ".note")

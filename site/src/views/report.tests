@@ -159,7 +159,7 @@ test "starting over in the middle of a season asks first" {
   expect tab.is_visible("Week 1, night 2")
 }
 
-test "growing another season asks first too, since it ends the finished plants" {
+test "growing another season asks first, since it ends the finished plants" {
   tab = open_tab("/")
   finish_weeks(tab, 12)
   finished = tab.stored(:local, "windowsill")

@@ -72,7 +72,7 @@ test "the chart's lines stand at a Turncoat's 20% and 75%" {
   expect tab.attribute(css(".threshold:nth-of-type(2)"), "d") == "M0 23 H480"
 }
 
-test "the lines are named below the chart, clear of its bars" {
+test "the chart's lines are named below it, clear of its bars" {
   tab = open_tab("/")
   tab.click(css(".label.turncoat"))
   tab.resize(each(390, 1400), 800)

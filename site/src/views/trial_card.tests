@@ -42,7 +42,7 @@ test "a trial stops the clock, and shows the week that the record then gets" {
   }
 }
 
-test "a change marks only its own plant, and putting it back undoes that" {
+test "a change of care marks only that plant's result, and putting it back undoes the mark" {
   tab = paused_after(0)
   tab.press("t")
   tab.click("Tippler: Scorched")
@@ -92,7 +92,7 @@ test "a trial counts the can's visits that are still to come" {
   expect tab.is_visible("The can comes on nights 1, 3, 5 and 7.")
 }
 
-test "changing the window marks all four" {
+test "changing the window marks all four results as out of date" {
   tab = paused_after(5)
   tab.click("Wide")
   tab.click("Try this week")
@@ -105,7 +105,7 @@ test "changing the window marks all four" {
   expect verdicts(tab)[0] == "Plump" and figures(tab, "moonjar")[0] == "70"
 }
 
-test "watering by hand marks one plant, and the next trial counts it" {
+test "watering by hand marks one plant's result, and the next trial counts it" {
   tab = paused_after(7)
   tab.click("Try this week")
   expect verdicts(tab)[0] == "Scorched" and figures(tab, "moonjar")[2] == "17"
@@ -195,7 +195,7 @@ test "pressing Play closes the trial, which can be reopened for nothing" {
   expect verdicts(tab).size == 4 and out_of_date(tab).is_empty()
 }
 
-test "the key and the week's own button close it too, but only in their tab" {
+test "starting the clock by its key or the week's button closes a trial, but only in that tab" {
   (first, second) = (paused_after(1), open_tab("/"))
   first.click("Try this week")
   second.click("Reopen trial")
@@ -205,7 +205,7 @@ test "the key and the week's own button close it too, but only in their tab" {
   expect text(second, ".time strong") == "19:00" and verdicts(second).size == 4
 }
 
-test "a breath marks one plant, and the next trial counts it while it's on its way" {
+test "a breath marks one plant's result, and the next trial counts it while it's on its way" {
   tab = paused_after(0)
   tab.click("Try this week")
   tab.click("Breathe on it")
@@ -223,4 +223,18 @@ test "a breath marks one plant, and the next trial counts it while it's on its w
   expect out_of_date(tab).is_empty() and figures(tab, "moonjar") == tried
   tab.click("Finish week")
   expect tab.texts(css(".diary dd b")) == tried
+}
+
+test "an open trial comes into sight, and fits a phone, a tablet and a laptop" {
+  tab = open_tab("/")
+  finish_weeks(tab, 8)
+  for width in [340, 390, 700, 1000, 1400] {
+    tab.resize(width, 800)
+    tab.press("t")
+    wait(100ms)
+    expect not tab.overflows_horizontally(css("html"))
+    expect not tab.overflows_horizontally(css(".result.turncoat"))
+    expect 0.0 <= tab.bounding_box(css(".trial h2")).y < 600.0
+    tab.click("Close trial")
+  }
 }
