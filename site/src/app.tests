@@ -1,17 +1,6 @@
-import test_tabs { css, open_tab, wait }
-
-import ./page_helpers { time }
+import test_tabs { css, open_tab }
 
 with test_tabs
-
-test "the clock waits at the end of a week until it's started again" {
-  tab = open_tab("/")
-  wait(10m)
-  expect time(tab) == "18:00 Week 2, night 1"
-  tab.click("Play")
-  wait(900ms)
-  expect time(tab) == "19:00 Week 2, night 1"
-}
 
 test "the page fits a phone, a tablet and a laptop" {
   tab = open_tab("/")

@@ -30,3 +30,28 @@ pub fn gauges(tab: BrowserTab) -> List<Text> { tab.texts(css(".gauges dd")) }
 
 // The chosen plant's watering and shade, and the window.
 pub fn controls(tab: BrowserTab) -> List<Text> { tab.texts(css(".care [aria-pressed=true]")) }
+
+// The ways to stop the clock that change no plant.
+pub type Stop = pause | guide | start_over | look_back | trial
+
+pub fn stop_by(tab: BrowserTab, stop: Stop) {
+  match stop {
+    :pause => {
+      if tab.is_visible("Play") { tab.click("Play") }
+      tab.click("Pause")
+    }
+    :guide => {
+      tab.click("How it works")
+      tab.press("escape")
+    }
+    :start_over => {
+      tab.click("Start over")
+      tab.click("Keep growing")
+    }
+    :look_back => tab.type("Look back", if tab.value("Look back") == "-1" { "-2" } else { "-1" })
+    :trial => {
+      tab.click("Try this week")
+      tab.click("Close trial")
+    }
+  }
+}

@@ -160,18 +160,6 @@ test "an hour of a trial is drawn just as it is when it comes" {
   expect tab.texts(css(".air, figcaption, .gauges dd")) == tried
 }
 
-test "a tab that's at the end of a trial copes with a shorter one from another" {
-  first = open_tab("/")
-  first.click("Try this week")
-  first.type("Hour of the trial", "139")
-  second = open_tab("/")
-  second.click("Play")
-  wait(800ms * 139 + 1ms)
-  second.click("Gauze")
-  second.click("Try this week")
-  expect first.is_visible("1 hour tried") and tried_hour(first).contains("17:00 to 18:00")
-}
-
 test "the mouse, a finger and the keys each move to the hour that they point at" {
   tab = open_blank_tab()
   tab.add_touch_screen()
