@@ -1,6 +1,7 @@
 import random
 import ./air { Weather }
-import ./garden { Garden, first_forecast, shuffled_forecast }
+import ./garden { Garden, shuffled_forecast }
+import ./garden_helpers { garden_at, steady_season }
 import ./pot { Care, Watering }
 import ./record { Controls }
 
@@ -53,8 +54,7 @@ test "a wider window is held back by dry night air, and by frost unless the wind
 
 // A Tippler's sunny third week, after two with the care that it starts with.
 fn sunny_week(care: Care) -> Week {
-  var season = Garden(first_forecast)
-  season.skip_to_next(2 * calendar.hours_a_week)
+  var season = garden_at(2 * calendar.hours_a_week)
   season.set_care(:tippler, care)
   season.skip_to_next(calendar.hours_a_week)
   season.pot(:tippler).plant.past_weeks[2]
@@ -99,11 +99,8 @@ fn can_follow(advice: Remedy, vent: Vent, care: Care) -> Bool {
 
 test "no steady routine gets advice that the controls can't follow" {
   (vent, watering, shade) = (each(Vent.all), each(Watering.all), each(Shade.all))
-  var season = Garden(first_forecast)
-  season.set_vent(vent)
   care = Care { watering, shade }
-  for kind in Kind.all { season.set_care(kind, care) }
-  season.skip_to_next(calendar.hours_a_season)
+  season = steady_season(vent, care)
   for kind in Kind.all {
     for week in season.pot(kind).plant.past_weeks {
       if remedy(week, kind) is some(advice) {
@@ -116,7 +113,9 @@ test "no steady routine gets advice that the controls can't follow" {
   }
 }
 
-test "nor does a gardener who keeps changing the care" (seed: Int) {
+test "a gardener who keeps changing the care gets no advice that the controls can't follow" (
+  seed: Int,
+) {
   period = each(calendar.hours_a_week, 42)
   var season = Garden(shuffled_forecast(seed)), rng = random.new(seed), poured = List<Kind>()
   while not season.is_over() {

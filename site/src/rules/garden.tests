@@ -2,18 +2,13 @@ import codec
 import sha256
 import ./air { Shade }
 import ./carbon { Harvest }
+import ./garden_helpers {
+  Period, Step, finish_weeks, garden_at, short_wait, steady_season, take_step,
+}
 import ./plant { Reading }
 import ./pores { Pores }
 import ./pot { Watering }
 import ./record { Controls, Growth, Week }
-
-fn steady_season(vent: Vent, care: Care) -> Garden {
-  var garden = Garden(first_forecast)
-  garden.set_vent(vent)
-  for kind in Kind.all { garden.set_care(kind, care) }
-  garden.skip_to_next(hours_a_season)
-  garden
-}
 
 // How a week would go for one plant. A plump week is best, and then a middling reserve.
 fn rating(garden: Garden, kind: Kind, care: Care) -> Int {
@@ -76,9 +71,9 @@ test "plenty of water makes the switching kinds fast and floppy, and rots the ot
 test "a plant that's never watered is parched, and recovers once it is" {
   var garden = Garden(first_forecast)
   garden.set_care(:moonjar, Care { watering: :none_at_all })
-  for _ in 0..3 { garden.skip_to_next(calendar.hours_a_week) }
+  finish_weeks(edit garden, 3)
   garden.set_care(:moonjar, Care { watering: :twice_weekly })
-  for _ in 0..2 { garden.skip_to_next(calendar.hours_a_week) }
+  finish_weeks(edit garden, 2)
 
   // The first week back is rainy, and the leaves spend part of it refilling.
   expect garden.pot(:moonjar).plant.growths()[1..] == [Growth.parched, :parched, :stunted, :plump]
@@ -114,7 +109,7 @@ test "a week remembers how the controls stood at its end, and any watering by ha
   garden.set_vent(:shut)
   garden.set_care(:tippler, Care { watering: :none_at_all, shade: :gauze })
   garden.pour(:tippler)
-  for _ in 0..2 { garden.skip_to_next(calendar.hours_a_week) }
+  finish_weeks(edit garden, 2)
 
   weeks = garden.pot(:tippler).plant.past_weeks
   expect weeks[0].controls == Controls { watering: :often, shade: :linen, vent: :wide }
@@ -162,12 +157,6 @@ test "a shuffled season has the same weeks, and starts mild" (seed: Int) {
 fn opens_with(garden: Garden, from: Str, to: Str) -> Bool {
   (before, some(after)) = json.encode(garden).cut_text(from) else panic("it has no {from}")
   json.try_decode<Garden>("{before}{to}{after}") is not none
-}
-
-fn garden_at(hour: Int) -> Garden {
-  var garden = Garden(first_forecast)
-  garden.skip_to_next(hour)
-  garden
 }
 
 test "a saved record is refused unless it agrees with what the plant breathed" {
@@ -218,21 +207,10 @@ test "a saved hour is refused if its water or its glare couldn't be drawn" {
   expect not opens_with(garden, `"glare":0,"water_lost"`, `"glare":1,"water_lost"`)
 }
 
-type Period = Int where 1 <= it <= hours_a_season
-type Step = care(Kind, Care) | vent(Vent) | pour(Kind) | breathe(Kind) | skip(Period) | try_week
-
 test "whatever a gardener does, the saved garden opens as it was" (seed: Int, steps: List<Step>) {
   var garden = Garden(shuffled_forecast(seed))
   for step in steps {
-    match step {
-      :care(kind, care) => garden.set_care(kind, care)
-      :vent(vent) => garden.set_vent(vent)
-      :pour(kind) => garden.pour(kind)
-      :breathe(kind) => garden.breathe_on(kind)
-      :skip(period) => garden.skip_to_next(period)
-      :try_week => _ = garden.try_week()
-    }
-
+    take_step(edit garden, step)
     expect json.try_decode<Garden>(json.encode(garden)) == garden
   }
 }
@@ -315,24 +293,11 @@ test "a result is out of date if an edited save has hidden that its plant was wa
   expect edited.strayed.is_empty() and out_of_date(edited) == [Kind.moonjar]
 }
 
-type Wait = Int where 1 <= it <= 60
-
-type Move =
-  | care(Kind, Care)
-  | vent(Vent)
-  | pour(Kind)
-  | breathe(Kind)
-  | wait(Wait)
-  | put_back
-  | try_week
-
 // The model keeps a copy of the garden as it was tried, and a mark for each plant.
-test "trials are spent and go out of date as the rules say" (start: Period, moves: List<Move>) {
+test "trials are spent and go out of date as the rules say" (start: Period, steps: List<Step>) {
   var garden = garden_at(start), tried: Garden? = none, is_marked = [false; 4], left = 8
-  for move in [Move.try_week] + moves {
-    match move {
-      :care(kind, care) => garden.set_care(kind, care)
-      :vent(vent) => garden.set_vent(vent)
+  for step in [Step.try_week] + steps {
+    match step {
       :pour(kind) => {
         garden.pour(kind)
         is_marked[Int(kind)] = true
@@ -341,11 +306,7 @@ test "trials are spent and go out of date as the rules say" (start: Period, move
         if garden.breath(kind) == :available { is_marked[Int(kind)] = true }
         garden.breathe_on(kind)
       }
-      :put_back => if tried is some(was) {
-        garden.set_vent(was.vent)
-        for kind in Kind.all { garden.set_care(kind, was.pot(kind).care) }
-      }
-      :wait(hours) => for _ in 0..hours {
+      :wait(period) => for _ in 0..short_wait(period) {
         for kind in marked(garden, tried, is_marked) { is_marked[Int(kind)] = true }
         garden.pass_hour()
         if garden.hour % 168 == 0 { tried = none }
@@ -359,6 +320,7 @@ test "trials are spent and go out of date as the rules say" (start: Period, move
 
         _ = garden.try_week()
       }
+      else => take_step(edit garden, step)
     }
 
     expect garden.trials_left() == left and garden.trial?.first_hour == tried?.hour
@@ -414,19 +376,14 @@ test "a season without breaths goes as it always has, hour for hour" {
 }
 
 // The model keeps a note of who has had tonight's breath, which it wipes at dusk, and of whose
-// breath is on its way. Here `put_back` saves the garden and opens it again.
+// breath is on its way.
 test "a breath adds 6 carbon to the next hour's air, once a night" (
   start: Period,
-  moves: List<Move>,
+  steps: List<Step>,
 ) {
   var garden = garden_at(start), has_had = [false; 4], is_coming = [false; 4]
-  for move in moves {
-    match move {
-      :care(kind, care) => garden.set_care(kind, care)
-      :vent(vent) => garden.set_vent(vent)
-      :pour(kind) => garden.pour(kind)
-      :try_week => _ = garden.try_week()
-      :put_back => garden = json.decode<Garden>(json.encode(garden))
+  for step in steps {
+    match step {
       :breathe(kind) => {
         clock = calendar.clock_text(garden.hour)
         is_allowed =
@@ -438,7 +395,7 @@ test "a breath adds 6 carbon to the next hour's air, once a night" (
           is_coming[Int(kind)] = true
         }
       }
-      :wait(hours) => for _ in 0..min(hours, 2016 - garden.hour) {
+      :wait(period) => for _ in 0..min(short_wait(period), 2016 - garden.hour) {
         before = copy garden
         garden.pass_hour()
         for i, was in before.pots {
@@ -452,6 +409,7 @@ test "a breath adds 6 carbon to the next hour's air, once a night" (
         is_coming = [false; 4]
         if calendar.clock_text(garden.hour) == "18:00" { has_had = [false; 4] }
       }
+      else => take_step(edit garden, step)
     }
   }
 }
@@ -469,7 +427,7 @@ test "a breath is lost on shut pores, whatever shut them, and was still tonight'
   )
   var garden = Garden(List.filled(weeks_a_season, weather))
   garden.set_care(:tippler, Care { watering })
-  for _ in 0..weeks { garden.skip_to_next(calendar.hours_a_week) }
+  finish_weeks(edit garden, weeks)
   garden.set_vent(:wide)
   var plain = copy garden
   garden.breathe_on(:tippler)

@@ -1,10 +1,5 @@
-import ./garden { Garden, first_forecast }
-
-fn garden_at(hour: Int) -> Garden {
-  var garden = Garden(first_forecast)
-  garden.skip_to_next(hour)
-  garden
-}
+import ./garden { Garden }
+import ./garden_helpers { garden_at }
 
 fn trial_of(garden: Garden) -> Trial {
   Trial(garden.hour, garden.weather(), garden.vent, garden.pots)
