@@ -5,11 +5,13 @@ import widgets/dialog
 
 import ./rules/air { Shade, Vent }
 import ./rules/calendar
-import ./rules/garden { Forecast, Garden, first_forecast, shuffled_forecast }
+import ./rules/garden { Attempt, Forecast, Garden, first_forecast, shuffled_forecast }
 import ./rules/kinds { Kind }
 import ./rules/pot { Care, Watering }
 
-// No index, sum or contract in this file can fail, whatever garden was saved.
+part game/looking
+
+// No index, sum or contract in this module or its parts can fail, whatever garden was saved.
 must only panic explicitly
 
 // A season opens in the middle of its second night, so that there's already a rhythm to see.
@@ -33,23 +35,6 @@ live stops =
 
 pub var is_playing = false
 pub var pace = Pace.slow
-pub var selected = Kind.moonjar
-
-// How many hours before the latest one the cutaway is showing.
-pub var hours_back = 0
-
-// The week whose leaves are picked out in the record.
-pub var picked_week: Int? = none
-
-// The trial belongs to the garden, but each tab opens and closes it for itself.
-var shows_trial = false
-pub var was_trial_refused = false
-
-// Which of the trial's hours the cutaway is showing. Until one is picked, it's the fullest.
-pub var trial_place: Int? = none
-
-pub live selected_pot = @garden.pot(@selected)
-pub live open_trial = if @shows_trial { @garden.trial } else { none }
 
 // The clock never runs where it can't be seen.
 tested claim if @is_playing { tab.visible }
@@ -80,10 +65,7 @@ fn start_season() {
 
 fn stand_by() {
   @is_playing = false
-  @hours_back = 0
-  @picked_week = none
-  @trial_place = none
-  if @garden.trial is none { close_trial() }
+  look_afresh()
 }
 
 // Someone who comes back finds the clock stopped, and the plants as they were left. It stays
@@ -119,17 +101,16 @@ task keep_time {
 fn skip_to_next(period: Int) {
   require period > 0
 
-  @hours_back = 0
   @saved.change(it => it.skip_to_next(period))
   if @garden.is_between_weeks() { @is_playing = false }
-  if @garden.trial is none { close_trial() }
+  keep_up_with_time()
 }
 
 pub fn skip_to_twilight() { skip_to_next(calendar.hours_a_night) }
 pub fn finish_week() { skip_to_next(calendar.hours_a_week) }
 
 pub fn toggle_playing() {
-  @hours_back = 0
+  look_at_now()
   if @is_playing or @garden.is_over() { pause() } else { play() }
 }
 
@@ -146,25 +127,8 @@ pub fn pause() {
   @stops.change(it => it = it +% 1)
 }
 
-pub fn look_back(hours: Int) {
-  pause()
-  @hours_back = hours.clamp(0, max(@selected_pot.recent.size - 1, 0))
-}
-
-pub fn look_ahead(place: Int) { @trial_place = place }
-
 pub fn set_pace(chosen: Pace) { @pace = chosen }
 pub fn set_vent(vent: Vent) { @saved.change(it => it.set_vent(vent)) }
-
-pub fn select(kind: Kind) {
-  @selected = kind
-  @picked_week = none
-  @trial_place = none
-}
-
-pub fn toggle_week(week: Int) {
-  @picked_week = if @picked_week == week { none } else { week }
-}
 
 // These read the garden inside the change, where it's the newest that any tab has saved.
 pub fn set_shade(shade: Shade) {
@@ -189,31 +153,5 @@ pub fn breathe() {
 
 pub fn try_week() {
   attempt = @saved.change(it => it.try_week())
-  if attempt == :season_over { return }
-  show_trial()
-  @was_trial_refused = attempt == :none_left
-}
-
-pub fn toggle_trial() {
-  if @shows_trial { close_trial() } else { show_trial() }
-}
-
-fn show_trial() {
-  pause()
-  @shows_trial = @garden.trial is not none
-  @trial_place = none
-  @hours_back = 0
-  scroll_to_trial()
-}
-
-action scroll_to_trial() {
-  restart if running
-
-  await next_draw()
-  Window.scroll_into_view("trial")
-}
-
-fn close_trial() {
-  @shows_trial = false
-  @was_trial_refused = false
+  show_attempt(attempt)
 }
