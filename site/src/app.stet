@@ -24,7 +24,7 @@ view Page() {
   var shows_guide = false
 
   fn open_guide() {
-    game.pause()
+    game.stop_clock_everywhere()
     @shows_guide = true
   }
 

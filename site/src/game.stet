@@ -1,4 +1,5 @@
-// The page's state, and everything that changes it.
+// The page's state. This file has the saved garden and what the gardener does to it, and its parts
+// have the clock and what this tab is looking at.
 import storage
 import tab
 import widgets/dialog
@@ -9,7 +10,7 @@ import ./rules/garden { Attempt, Forecast, Garden, first_forecast, shuffled_fore
 import ./rules/kinds { Kind }
 import ./rules/pot { Care, Watering }
 
-part game/looking
+part game/clock, game/looking
 
 // No index, sum or contract in this module or its parts can fail, whatever garden was saved.
 must only panic explicitly
@@ -17,27 +18,17 @@ must only panic explicitly
 // A season opens in the middle of its second night, so that there's already a rhythm to see.
 const opening_hour = 28
 
-pub table Pace | title: Str | hour_takes: Duration {
-  slow         | "Slow"     | 800ms
-  fast         | "Fast"     | 160ms
-}
-
-// If another tab changes the garden, this one stops its clock, so that time doesn't run double.
-live saved = storage.slot("windowsill", new_season(first_forecast), on.outside_change: stand_by())
+live saved =
+  storage.slot("windowsill", new_season(first_forecast), on.outside_change: follow_another_tab())
 
 pub live garden = @saved.value
 pub live is_save_unreadable = @saved.is_unreadable
 
-// How often the clock has been stopped, which is how other tabs hear of it. It's kept apart from
-// the garden, so that a pause can't replace a save that couldn't be read.
-live stops =
-  storage.slot("windowsill.stops", 0, shows_notice: false, on.outside_change: @is_playing = false)
-
-pub var is_playing = false
-pub var pace = Pace.slow
-
-// The clock never runs where it can't be seen.
-tested claim if @is_playing { tab.visible }
+// Another tab has changed the garden. If this one's clock went on, time could run double.
+fn follow_another_tab() {
+  stop_clock_here()
+  look_afresh()
+}
 
 fn new_season(take forecast: Forecast) -> Garden {
   var season = Garden(forecast)
@@ -46,7 +37,7 @@ fn new_season(take forecast: Forecast) -> Garden {
 }
 
 pub fn start_over() {
-  pause()
+  stop_clock_everywhere()
   is_sure = await dialog.confirm(
     "Start over?",
     detail: "These four plants and their records will be lost.",
@@ -59,75 +50,10 @@ pub fn start_over() {
 
 fn start_season() {
   @saved.set(new_season(shuffled_forecast(Random.below(1_000_000))))
-  stand_by()
-  play()
-}
-
-fn stand_by() {
-  @is_playing = false
   look_afresh()
+  take_the_clock()
 }
 
-// Someone who comes back finds the clock stopped, and the plants as they were left. It stays
-// stopped over a save that can't be read, too, since its first hour would replace that.
-task play_on_first_visit {
-  await until tab.visible
-
-  // A hidden tab may have been frozen, and missed what the others did.
-  @saved.read_again()
-  @stops.read_again()
-  if @saved.found is none and not @is_save_unreadable and @stops.found is none {
-    @is_playing = true
-  }
-}
-
-task stop_when_hidden {
-  run while @is_playing and not tab.visible
-
-  @is_playing = false
-}
-
-task keep_time {
-  run while @is_playing
-  restart on @pace
-
-  loop {
-    await sleep(@pace.hour_takes)
-    skip_to_next(1)
-  }
-}
-
-// The clock waits at the end of each week, so that the gardener can plan for the next.
-fn skip_to_next(period: Int) {
-  require period > 0
-
-  @saved.change(it => it.skip_to_next(period))
-  if @garden.is_between_weeks() { @is_playing = false }
-  keep_up_with_time()
-}
-
-pub fn skip_to_twilight() { skip_to_next(calendar.hours_a_night) }
-pub fn finish_week() { skip_to_next(calendar.hours_a_week) }
-
-pub fn toggle_playing() {
-  look_at_now()
-  if @is_playing or @garden.is_over() { pause() } else { play() }
-}
-
-// This tab takes the clock from any other. An open trial would hold the cutaway still while it ran.
-fn play() {
-  pause()
-  close_trial()
-  @is_playing = true
-}
-
-// Stops the clock in every tab.
-pub fn pause() {
-  @is_playing = false
-  @stops.change(it => it = it +% 1)
-}
-
-pub fn set_pace(chosen: Pace) { @pace = chosen }
 pub fn set_vent(vent: Vent) { @saved.change(it => it.set_vent(vent)) }
 
 // These read the garden inside the change, where it's the newest that any tab has saved.

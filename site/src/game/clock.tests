@@ -3,7 +3,6 @@ import random
 import test_tabs { BrowserTab, css, open_blank_tab, open_tab, wait }
 
 import ../page_helpers { Stop, controls, stop_by, time }
-import ../rules/calendar
 
 with test_tabs
 
@@ -139,7 +138,7 @@ test "an hour passes just when Play was pressed last, in a tab that has shown ev
   set_time_limit(120s)
   tabs = [open_tab("/"), open_tab("/")]
   tabs[0].click("Pause")
-  var rng = random.new(each(0..4)), hour = 28
+  var rng = random.new(each(0..4)), hour = opening_hour
   var is_hidden = [false, false], playing: Int? = none
   for _ in 0..60 {
     which = rng.below(2)

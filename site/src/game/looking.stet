@@ -29,7 +29,7 @@ pub fn toggle_week(week: Int) {
 }
 
 pub fn look_back(hours: Int) {
-  pause()
+  stop_clock_everywhere()
   @hours_back = hours.clamp(0, max(@selected_pot.recent.size - 1, 0))
 }
 
@@ -66,7 +66,7 @@ fn show_attempt(attempt: Attempt) {
 }
 
 fn show_trial() {
-  pause()
+  stop_clock_everywhere()
   look_at_now()
   @shows_trial = @garden.trial is not none
   @trial_place = none
