@@ -21,6 +21,9 @@ pub table Remedy | tip: Str {
 // Trouble has to last as long as a night before it's blamed.
 const telling_hours = 12
 
+// Shade is blamed once this many of the week's seven days have ended with acid to spare.
+const telling_dim_days = 3
+
 // Water and acid carry over, so a week can suffer from care that has already been put right. Then
 // the next cure is offered, or else patience.
 pub fn remedy(week: Week, kind: Kind) -> Remedy? {
@@ -113,41 +116,54 @@ pub proof fn a_shut_window_forgets_frost(week: Week, kind: Kind) {
   claim remedy(week, kind) == remedy(Week { ..week, cold_hours: 0 }, kind)
 }
 
-// What would have helped, with the likeliest first.
+// What would have helped, with the likeliest first. A store that wasn't filled leads to both
+// scorching and stunting, so its causes are looked for before the light's.
 fn cures(week: Week, kind: Kind) -> List<Remedy> {
   match week.growth(kind) {
     :plump => []
     :parched => [:more_water]
     :floppy | :soggy => [:less_water]
-    :scorched => for_missed_nights(week).filter(cure => cure != :less_water) + [:more_shade]
+    :scorched | :stunted if frost_after(week) == :let_in => [:warmer_nights]
+    :scorched => for_dryness(week) + [:more_shade]
     :stunted => for_stunting(week, kind)
   }
 }
 
-// A store that wasn't filled leads to both scorching and stunting, so that's looked for first.
-fn for_missed_nights(week: Week) -> List<Remedy> {
+// Where a week's frost stands, given the window that the week ended with.
+type Frost = no_threat | only_just_kept_out | let_in
+
+// Only a wide window lets frost in, so a shut one can still be set ajar. A week that doesn't know
+// its window may have left it wide.
+fn frost_after(week: Week) -> Frost {
+  if week.cold_hours < telling_hours { return :no_threat }
+  match week.controls?.vent else :wide {
+    :shut => :no_threat
+    :ajar => :only_just_kept_out
+    :wide => :let_in
+  }
+}
+
+fn for_dryness(week: Week) -> List<Remedy> {
   var found = List<Remedy>()
-  if is_wary_of_frost(week) { found.push(:warmer_nights) }
-  if week.resting_hours >= telling_hours { found.push(:less_water) }
   if week.thirsty_hours >= telling_hours { found.push(:more_water) }
   if week.dry_hours >= telling_hours { found.extend([:damper_nights, :less_draft]) }
   found
 }
 
 fn for_stunting(week: Week, kind: Kind) -> List<Remedy> {
-  var found = for_missed_nights(week)
-  if week.dim_days >= 3 { found.push(:less_shade) }
-  was_air_harsh = is_wary_of_frost(week) or week.dry_hours >= telling_hours
-  if found.is_empty() or (is_window_too_narrow(week, kind) and not was_air_harsh) {
-    found.push(:more_air)
-  }
+  var found = List<Remedy>()
+  if week.resting_hours >= telling_hours { found.push(:less_water) }
+  found.extend(for_dryness(week))
+  if week.dim_days >= telling_dim_days { found.push(:less_shade) }
 
+  // With nothing else to blame, it was short of air.
+  lacks_air = found.is_empty() or is_window_too_narrow(week, kind)
+  if lacks_air and is_safe_to_open_wider(week) { found.push(:more_air) }
   found
 }
 
-// A shut window can be set ajar and still keep the frost out, so frost is no reason to leave it.
-fn is_wary_of_frost(week: Week) -> Bool {
-  week.cold_hours >= telling_hours and week.controls?.vent != :shut
+fn is_safe_to_open_wider(week: Week) -> Bool {
+  frost_after(week) == :no_threat and week.dry_hours < telling_hours
 }
 
 // Whether seven whole nights of breathing would still fall short of the plant's goal.
@@ -164,9 +180,8 @@ fn has_room_for(cure: Remedy, week: Week) -> Bool {
     :more_shade => controls.shade != :linen
     :less_shade => controls.shade != :bare
     :more_air => controls.vent != :wide
-    :warmer_nights => controls.vent == :wide
     :less_draft => controls.vent != :shut
     :damper_nights => controls.watering != :often and controls.vent != :shut
-    :patience => true
+    :warmer_nights | :patience => true
   }
 }
