@@ -1,10 +1,13 @@
-// What a gardener could do about a bad week.
+// What a gardener could do about a bad week. What's proved of that advice is in
+// advice_claims.stet.
 import ./air { Shade, Vent, Weather }
 import ./calendar { hours_a_night }
 import ./carbon { carbon_per_sugar }
 import ./kinds { Kind }
 import ./pores
 import ./record { Week }
+
+part advice_claims
 
 pub table Remedy | tip: Str {
   more_water     | "Water it more."
@@ -27,93 +30,10 @@ const telling_dim_days = 3
 // Water and acid carry over, so a week can suffer from care that has already been put right. Then
 // the next cure is offered, or else patience.
 pub fn remedy(week: Week, kind: Kind) -> Remedy? {
-  spec growth = week.growth(kind)
-  claim (result is none) == (growth == :plump)
-
-  // The controls can follow all of it, from where they stood as the week ended.
-  claim if week.controls is some(controls) and result is some(advice) {
-    can_water_more = controls.watering != :often
-    can_close = any vent: Vent { vent.outside_percent < controls.vent.outside_percent }
-    match advice {
-      :more_water => can_water_more
-      :less_water => controls.watering != :none_at_all or week.was_watered_by_hand
-      :more_shade => any shade: Shade { shade.light_percent < controls.shade.light_percent }
-      :less_shade => any shade: Shade { shade.light_percent > controls.shade.light_percent }
-      :more_air => any vent: Vent { vent.carbon > controls.vent.carbon }
-      :warmer_nights | :less_draft => can_close
-      :damper_nights => can_water_more and can_close
-      :patience => true
-    }
-  }
-
-  // Patience is never offered in place of the plain cure.
-  claim if growth == :parched {
-    result == (if week.controls?.watering != :often { Remedy.more_water } else { Remedy.patience })
-  }
-
-  claim if growth is :soggy | :floppy {
-    is_watered = week.controls?.watering != :none_at_all or week.was_watered_by_hand
-    result == (if is_watered { Remedy.less_water } else { Remedy.patience })
-  }
-
-  claim if growth == :scorched and result == :patience { week.controls?.shade == :linen }
-  claim if growth is :scorched | :stunted and result == :patience {
-    week.controls is some(controls)
-      and (week.thirsty_hours < 12 or controls.watering == :often)
-      and (week.cold_hours < 12 or not lets_frost_in(controls.vent))
-      and (week.dry_hours < 12 or controls.vent == :shut)
-      and (growth == :scorched or week.dim_days < 3 or controls.shade == :bare)
-  }
-
-  // Each tip answers trouble that the week had. Only less light, or more carbon for the light to
-  // work on, eases a scorch, and a plant that breathes by day has carbon just when the sun is up.
-  claim if result is some(advice) {
-    lacks_carbon = growth is :scorched | :stunted
-    match advice {
-      :more_water => growth == :parched or (lacks_carbon and week.thirsty_hours >= 12)
-      :less_water => growth is :soggy | :floppy or (growth == :stunted and week.resting_hours >= 12)
-      :more_shade => growth == :scorched
-      :less_shade => growth == :stunted and week.dim_days >= 3
-      :more_air => growth == :stunted
-      :warmer_nights => lacks_carbon and week.cold_hours >= 12
-      :damper_nights | :less_draft => lacks_carbon and week.dry_hours >= 12
-      :patience => true
-    }
-  }
-
-  // Frost is blamed just when the window still lets it in, or the week doesn't know its window.
-  spec is_open_to_frost = if week.controls is some(controls) {
-    lets_frost_in(controls.vent)
-  } else {
-    true
-  }
-
-  claim (result == :warmer_nights)
-    == (growth is :scorched | :stunted and week.cold_hours >= 12 and is_open_to_frost)
-
-  // A wider window is never advised after dry night air, or if it would let the week's frost in.
-  claim if result == :more_air { week.dry_hours < 12 }
-  claim if result == :more_air and week.cold_hours >= 12 {
-    week.controls is some(controls) and any vent: Vent {
-      vent.carbon > controls.vent.carbon and not lets_frost_in(vent)
-    }
-  }
+  claim (result is none) == (week.growth(kind) == :plump)
 
   if week.growth(kind) == :plump { return none }
   cures(week, kind).first_where(cure => has_room_for(cure, week)) else :patience
-}
-
-// Whether any weather makes a night behind this window too cold for pores to open.
-spec fn lets_frost_in(vent: Vent) -> Bool {
-  any weather: Weather {
-    air.air_at(0, weather, vent, :bare).celsius < pores.coldest_celsius
-  }
-}
-
-// Once the window is shut, the week's frost has no say in its advice.
-pub proof fn a_shut_window_forgets_frost(week: Week, kind: Kind) {
-  require week.controls?.vent == :shut
-  claim remedy(week, kind) == remedy(Week { ..week, cold_hours: 0 }, kind)
 }
 
 // What would have helped, with the likeliest first. A store that wasn't filled leads to both
