@@ -41,7 +41,7 @@ fn about_breath(reading: Reading) -> Text {
 
 fn about_light(reading: Reading) -> Text {
   harvest = reading.harvest
-  used = harvest.from_store + harvest.from_air
+  used = harvest.carbon_used()
   if used == 0 {
     return if reading.glare > 0 {
       "The store is empty, and the sun is burning it."

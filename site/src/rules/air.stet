@@ -32,7 +32,11 @@ pub table Shade | title: Str | light_percent: Int {
 
 pub Shade is Json
 
-pub type Level = Int where 0 <= it <= 15
+// Light, carbon and dryness share one scale. No air's carbon is really this high (see
+// `record.most_carbon`), but the type alone shows that a season's total can't overflow.
+pub const top_level = 15
+
+pub type Level = Int where 0 <= it <= top_level
 
 pub const carbon_in_a_breath = 6
 

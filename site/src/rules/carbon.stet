@@ -41,7 +41,15 @@ pub data Harvest { from_store: Int = 0, from_air: Int = 0, sugar: Int = 0 }
 
 pub Harvest is Json
 
+// For claims, which mustn't share a slip with `carbon_used`.
 pub spec fn Harvest.freed(self) -> Int { @from_store + @from_air }
+
+// The carbon that the light worked on, which is also how many of its rays found any.
+pub fn Harvest.carbon_used(self) -> Int {
+  claim result == @freed()
+
+  @from_store + @from_air
+}
 
 // Each unit of light works one unit of carbon into sugar. The store is used first, and then
 // whatever the open pores offer.

@@ -1,7 +1,7 @@
 // The whole windowsill, through one season.
 import json { Json }
 import random
-import ./air { Air, Vent, Weather }
+import ./air { Air, Vent, Weather, top_level }
 import ./calendar { Hour, hours_a_season, weeks_a_season }
 import ./kinds { Kind }
 import ./pot { Care, Pot }
@@ -292,8 +292,8 @@ pub fn Garden.pass_hour(edit self) {
     @strayed = Kind.all.filter(kind => @strayed.has(kind) or not @is_set_as_tried(kind))
   }
 
-  // Each week's carbon is limited, so the total can't overflow.
-  prove every pot in @pots { pot.plant.carbon.breathed <= 15 * @hour }
+  // No hour brings more carbon than a Level can hold, so the total can't overflow.
+  prove every pot in @pots { pot.plant.carbon.breathed <= top_level * @hour }
   for edit pot in @pots { pot.pass_hour(@hour, weather, @vent) }
   @hour += 1
   if @hour % calendar.hours_a_week == 0 {

@@ -126,12 +126,12 @@ pub fn Plant.gets_breath_in(self, hour: Hour) -> Bool { @breath_hour == hour }
 pub fn Plant.expect_breath(edit self, hour: Hour) { @breath_hour = hour }
 
 // Whether this week's tallies and the latest breath could have come about by `now`. Until tonight's
-// breath has arrived, the tallies have no room for it.
+// breath has arrived, the tallies have room only for those of earlier nights.
 pub spec fn Plant.fits_by(self, now: Hour) -> Bool {
   hours = now % 168
   has_arrived = @breath_hour is some(given) and given < now and given / 24 == now / 24
   @this_week.fits_in(hours)
-    and (has_arrived or @this_week.breathed() <= 8 * hours + 6 * (hours / 24))
+    and (has_arrived or @this_week.breathed() <= record.most_carbon(hours, hours / 24))
     and (if @breath_hour is some(given) { given <= now and given % 24 < 12 } else { true })
 }
 
@@ -204,7 +204,7 @@ pub fn Plant.live_hour(edit self, air: Air) -> Reading {
   choice = pores.decide(@kind(), @water.reserve, air)
   stored = @carbon.store(if choice == :night_breathing { air.carbon } else { 0 })
   harvest = @carbon.make_sugar(air.light, if choice == :day_breathing { air.carbon } else { 0 })
-  unused_light = air.light - harvest.from_store - harvest.from_air
+  unused_light = air.light - harvest.carbon_used()
   water_lost = pores.water_lost(choice, air)
   @water.pass_hour(water_lost)
 

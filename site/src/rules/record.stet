@@ -45,12 +45,16 @@ pub spec fn Week.breathed(self) -> Int { @night_carbon + @day_carbon }
 // This is below zero for a week that lived on what earlier ones had stored.
 pub spec fn Week.unspent(self) -> Int { @breathed() - 6 * @sugar }
 
-// Whether these tallies could have been run up in so many hours. No air has more than 15 units of
-// light, which can finish 3 sugars, or more than 8 of carbon, apart from one breath's 6 a night.
+// The most carbon that a plant can take in. No air offers more than the room's 8 an hour, apart
+// from the 6 that a breath adds.
+pub spec fn most_carbon(hours: Int, breaths: Int) -> Int { 8 * hours + 6 * breaths }
+
+// Whether these tallies could have been run up in so many hours, with a breath in each night that
+// has begun. No air has more than 15 units of light, which can finish 3 sugars.
 pub spec fn Week.fits_in(self, hours: Int) -> Bool {
   0 <= @night_carbon
     and 0 <= @day_carbon
-    and @breathed() <= 8 * hours + 6 * ((hours + 23) / 24)
+    and @breathed() <= most_carbon(hours, (hours + 23) / 24)
     and 0 <= @sugar <= 3 * hours
     and 0 <= @glare <= 15 * hours
     and 0 <= @thirsty_hours <= hours

@@ -1,7 +1,7 @@
 // The rest of a week, tried in advance. Only its starting point is kept. Its hours are worked out
 // from that by the code that lives the real ones, so they come out the same each time.
 import json { Json }
-import ./air { Vent, Weather }
+import ./air { Vent, Weather, top_level }
 import ./calendar { Hour, hours_a_season, hours_a_week }
 import ./kinds { Kind }
 import ./plant { Plant, Reading }
@@ -90,8 +90,8 @@ pub fn Trial.run(self, kind: Kind, until: Hour) -> (Plant, List<Reading>) {
 
   start = @start(kind)
 
-  // Each week's carbon is limited, so neither its tallies nor the total can overflow.
-  prove start.plant.carbon.breathed <= 15 * @first_hour
+  // No hour brings more carbon than a Level can hold, so the total can't overflow.
+  prove start.plant.carbon.breathed <= top_level * @first_hour
   var plant = copy start.plant, hours = List<Reading>()
   for hour in @first_hour..until {
     invariant plant == @plant_at(kind, hour) and hours.size == hour - @first_hour
@@ -100,7 +100,7 @@ pub fn Trial.run(self, kind: Kind, until: Hour) -> (Plant, List<Reading>) {
     invariant plant.kind() == kind and plant.past_weeks.size == hour / 168
     invariant plant.past_weeks[..@first_hour / 168] == start.plant.past_weeks
     invariant plant.fits_by(hour) and plant.breath_hour == start.plant.breath_hour
-    invariant plant.carbon.breathed <= 15 * hour
+    invariant plant.carbon.breathed <= top_level * hour
     invariant if hours.last() is some(latest) {
       latest.shows(plant) and (hour == @end() or latest.week_sugar == plant.this_week.sugar)
     } else {
@@ -108,7 +108,7 @@ pub fn Trial.run(self, kind: Kind, until: Hour) -> (Plant, List<Reading>) {
     }
 
     prove plant.this_week.fits_in(hour % 168)
-    prove plant.carbon.breathed <= 15 * hour
+    prove plant.carbon.breathed <= top_level * hour
     hours.push(pot.tend(edit plant, start.care, hour, @weather, @vent))
   }
 

@@ -48,7 +48,7 @@ pub view Cutaway(kind: Kind, reading: Reading) {
       <path class="skin" d={outline(@last_x)}/>
       <path class="stem" d="M12 60 V222"/>
       <path class="vein" d="M12 {vein} H{@last_x + 60}"/>
-      if reading.harvest.from_store + reading.harvest.from_air > 0 {
+      if reading.harvest.carbon_used() > 0 {
         <path class="flow carbon" d="M{@last_x + 20} {vein} H{ring_x + 26}"/>
       }
       for cell in 0..@cells {
@@ -68,7 +68,7 @@ pub view Cutaway(kind: Kind, reading: Reading) {
 // The rays that find carbon to work on come first, and those that burn come last.
 view Rays(reading: Reading, last_x: Int) {
   live light = reading.air.light
-  live used = reading.harvest.from_store + reading.harvest.from_air
+  live used = reading.harvest.carbon_used()
 
   for ray in 0..@light {
     <path
