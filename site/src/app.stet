@@ -5,13 +5,13 @@ import ./commands
 import ./game
 import ./rules/calendar { weeks_a_season }
 import ./rules/plant { weeks_to_flower }
-import ./views/care { Care }
+import ./views/care { CarePanel }
 import ./views/clock { Clock }
-import ./views/diary { Diary }
-import ./views/forecast { Forecast }
+import ./views/forecast { ForecastStrip }
 import ./views/guide { Guide }
 import ./views/labels { Labels }
 import ./views/leaf_panel { LeafPanel }
+import ./views/plant_record { PlantRecord }
 import ./views/report { Bulletin, Verdicts }
 import ./views/rosette { LeafPaints }
 import ./views/sill { Sill }
@@ -45,17 +45,17 @@ view Page() {
     </header>
     <main>
       <section class="window" aria-label="The windowsill">
-        <Forecast/>
+        <ForecastStrip/>
         <Bulletin/>
         <div>
           <div class="scene"><Verdicts/><Sill/></div>
           <Labels/>
         </div>
-        <Care/>
+        <CarePanel/>
         <TrialCard/>
       </section>
       <LeafPanel/>
-      <Diary plant={game.selected_pot.plant}/>
+      <PlantRecord plant={game.selected_pot.plant}/>
     </main>
     <footer>
       <p>

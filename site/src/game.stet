@@ -67,9 +67,9 @@ pub fn set_watering(watering: Watering) {
   @saved.change(it => it.set_care(kind, Care { ..it.pot(kind).care, watering }))
 }
 
-pub fn pour() {
+pub fn pour_by_hand() {
   kind = @selected
-  @saved.change(it => if not it.is_over() { it.pour(kind) })
+  @saved.change(it => if not it.is_over() { it.pour_by_hand(kind) })
 }
 
 pub fn breathe() {

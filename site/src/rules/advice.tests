@@ -124,7 +124,7 @@ test "a gardener who keeps changing the care gets no advice that the controls ca
       care = Care { watering: Watering.all[rng.below(4)], shade: Shade.all[rng.below(3)] }
       season.set_care(kind, care)
       if rng.below(8) == 0 {
-        season.pour(kind)
+        season.pour_by_hand(kind)
         poured.push(kind)
       }
     }

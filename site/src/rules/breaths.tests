@@ -99,7 +99,7 @@ test "a season without breaths goes as it always has, hour for hour" {
     for i, kind in Kind.all {
       watering = Watering.all[(hour / 211 + i) % 4]
       garden.set_care(kind, Care { watering, shade: Shade.all[(hour / 97 + i) % 3] })
-      if hour % 401 == 100 * i { garden.pour(kind) }
+      if hour % 401 == 100 * i { garden.pour_by_hand(kind) }
     }
 
     garden.pass_hour()

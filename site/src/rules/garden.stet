@@ -182,7 +182,7 @@ pub fn Garden.set_care(edit self, kind: Kind, care: Care) {
   @pots[Int(kind)].care = care
 }
 
-pub fn Garden.pour(edit self, kind: Kind) {
+pub fn Garden.pour_by_hand(edit self, kind: Kind) {
   spec was = old @pot(kind)
   claim @differs_only_in(kind, old self)
   claim @pot(kind).plant.water == was.plant.watered().water
@@ -195,7 +195,7 @@ pub fn Garden.pour(edit self, kind: Kind) {
     }
   }
 
-  @pots[Int(kind)].pour()
+  @pots[Int(kind)].pour_by_hand()
   @leave_trial(kind)
 }
 

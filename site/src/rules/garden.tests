@@ -31,7 +31,7 @@ test "a week remembers how the controls stood at its end, and any watering by ha
   // What's done while the clock waits belongs to the next week.
   garden.set_vent(:shut)
   garden.set_care(:tippler, Care { watering: :none_at_all, shade: :gauze })
-  garden.pour(:tippler)
+  garden.pour_by_hand(:tippler)
   finish_weeks(edit garden, 2)
 
   weeks = garden.pot(:tippler).plant.past_weeks
@@ -56,7 +56,7 @@ test "each pot gets its own shade, and the weather changes just as the week does
 test "caring for one plant leaves the others alone" (care: Care) {
   var fussed = Garden(first_forecast), plain = Garden(first_forecast)
   fussed.set_care(:turncoat, care)
-  fussed.pour(:turncoat)
+  fussed.pour_by_hand(:turncoat)
   fussed.skip_to_next(calendar.hours_a_day)
   plain.skip_to_next(calendar.hours_a_day)
   for kind in [Kind.moonjar, :tippler, :thimble] { expect fussed.pot(kind) == plain.pot(kind) }

@@ -32,7 +32,7 @@ pub type Period = Int where 1 <= it <= hours_a_season
 pub type Step =
   | care(Kind, Care)
   | vent(Vent)
-  | pour(Kind)
+  | pour_by_hand(Kind)
   | breathe(Kind)
   | wait(Period)
   | try_week
@@ -43,7 +43,7 @@ pub fn take_step(edit garden: Garden, step: Step) {
   match step {
     :care(kind, care) => garden.set_care(kind, care)
     :vent(vent) => garden.set_vent(vent)
-    :pour(kind) => garden.pour(kind)
+    :pour_by_hand(kind) => garden.pour_by_hand(kind)
     :breathe(kind) => garden.breathe_on(kind)
     :wait(period) => garden.skip_to_next(period)
     :try_week => _ = garden.try_week()

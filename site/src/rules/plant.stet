@@ -110,14 +110,15 @@ pub spec fn Plant.watered(self) -> Plant {
   Plant { ..self, water: Water { ..@water, soil: min(@water.soil + 400, 600) } }
 }
 
-pub fn Plant.pour(edit self) {
+// A canful is the same whether it comes round by itself or is poured by hand.
+pub fn Plant.get_canful(edit self) {
   claim self == (old self).watered()
 
   @water.pour()
 }
 
 pub fn Plant.pour_by_hand(edit self) {
-  @pour()
+  @get_canful()
   @this_week.was_watered_by_hand = true
 }
 

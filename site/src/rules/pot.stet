@@ -89,7 +89,7 @@ pub spec fn Pot.remembers_one_breath_a_night(self, now: Hour) -> Bool {
   }
 }
 
-pub fn Pot.pour(edit self) { @plant.pour_by_hand() }
+pub fn Pot.pour_by_hand(edit self) { @plant.pour_by_hand() }
 pub fn Pot.expect_breath(edit self, hour: Hour) { @plant.expect_breath(hour) }
 
 pub fn Pot.pass_hour(edit self, hour: Hour, weather: Weather, vent: Vent) {
@@ -155,7 +155,7 @@ pub fn Pot.pass_hour(edit self, hour: Hour, weather: Weather, vent: Vent) {
 // All that an hour on the sill does to a plant, whether it's lived or only tried.
 pub fn tend(edit plant: Plant, care: Care, hour: Hour, weather: Weather, vent: Vent) -> Reading {
   if calendar.since_dusk(hour) == 0 and is_due(care.watering, calendar.day_of(hour)) {
-    plant.pour()
+    plant.get_canful()
   }
 
   has_breath = plant.gets_breath_in(hour)

@@ -61,7 +61,7 @@ test "putting a control back undoes only its own mark on a trial, and only withi
   var garden = garden_at(28)
   expect garden.try_week() == :made
   garden.set_care(:tippler, Care { shade: :gauze })
-  garden.pour(:thimble)
+  garden.pour_by_hand(:thimble)
   garden.set_vent(:wide)
   expect out_of_date(garden).size == 4
   garden.set_vent(:ajar)
@@ -75,16 +75,16 @@ test "putting a control back undoes only its own mark on a trial, and only withi
 
 test "watering by hand marks a trial's result even when the pot is too full to take any" {
   var garden = garden_at(28)
-  for _ in 0..2 { garden.pour(:moonjar) }
+  for _ in 0..2 { garden.pour_by_hand(:moonjar) }
   _ = garden.try_week()
-  garden.pour(:moonjar)
+  garden.pour_by_hand(:moonjar)
   expect out_of_date(garden) == [Kind.moonjar]
 }
 
 test "a result is out of date if an edited save has hidden that its plant was watered" {
   var garden = garden_at(28)
   _ = garden.try_week()
-  garden.pour(:moonjar)
+  garden.pour_by_hand(:moonjar)
   edited = json.decode<Garden>(json.encode(garden).replace(`"strayed":["moonjar"]`, `"strayed":[]`))
   expect edited.strayed.is_empty() and out_of_date(edited) == [Kind.moonjar]
 }
@@ -94,8 +94,8 @@ test "trials are spent and go out of date as the rules say" (start: Period, step
   var garden = garden_at(start), tried: Garden? = none, is_marked = [false; 4], left = 8
   for step in [Step.try_week] + steps {
     match step {
-      :pour(kind) => {
-        garden.pour(kind)
+      :pour_by_hand(kind) => {
+        garden.pour_by_hand(kind)
         is_marked[Int(kind)] = true
       }
       :breathe(kind) => {

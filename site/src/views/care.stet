@@ -7,7 +7,7 @@ import ../rules/pot { Watering }
 import ../rules/water { Water }
 import ./choice { Choice }
 
-pub view Care() {
+pub view CarePanel() {
   live care = game.selected_pot.care
   live name = game.selected.title
   live breath = game.garden.breath(game.selected)
@@ -25,7 +25,7 @@ pub view Care() {
       </Choice>
       <p class="can">{can_text(@care.watering)}</p>
       <p>
-        <button class="small" on.click={game.pour()}>"Water now"</button>
+        <button class="small" on.click={game.pour_by_hand()}>"Water now"</button>
         <span class="soil" class.sodden={game.selected_pot.plant.water.is_sodden()}>
           {soil_text(game.selected_pot.plant.water)}
         </span>

@@ -92,8 +92,8 @@ test "a breath arrives in the next hour, and counts as carbon of the night" {
 
   tab.press("1")
   tab.click("Finish week")
-  expect text(tab, ".diary .week .plump:not(svg *)") == "Plump"
-  expect tab.texts(css(".diary .sugar b, .diary .by_day b")) == ["71", "0 of 426"]
+  expect text(tab, ".record .week .plump:not(svg *)") == "Plump"
+  expect tab.texts(css(".record .sugar b, .record .by_day b")) == ["71", "0 of 426"]
 }
 
 test "no number of presses, reloads or tabs gives a second breath" {
@@ -159,7 +159,7 @@ test "it takes all seven breaths to keep a shut-in Moonjar plump" {
   }
 
   expect tab.texts(css(".verdict strong"))[0] == "Moonjar: {verdict}"
-  expect text(tab, ".diary .sugar b") == sugar
+  expect text(tab, ".record .sugar b") == sugar
 }
 
 test "there are no breaths once the season is over, and a new one has all four" {

@@ -26,7 +26,7 @@ pub view WeatherIcon(weather: Weather) {
   />
 }
 
-pub view Forecast() {
+pub view ForecastStrip() {
   live now = calendar.week_of(game.garden.hour)
 
   <ol class="forecast" aria-label="Forecast">

@@ -107,7 +107,7 @@ test "only a window that's still wide is blamed for frost, in a trial and in the
   expect tab.texts(css(".verdict strong"))
     == ["Moonjar: {moonjar}", "Turncoat: Scorched", "Tippler: Scorched", "Thimble: Scorched"]
   expect tab.texts(css(".verdict small")) == tips and tab.texts(css(".note em")) == [tips[0]]
-  expect tab.texts(css(".diary .sugar b")) == [if window == "Ajar" { "40" } else { "0" }]
+  expect tab.texts(css(".record .sugar b")) == [if window == "Ajar" { "40" } else { "0" }]
 }
 
 test "a window that was shut against frost is blamed for the air that it kept out" {
@@ -116,7 +116,7 @@ test "a window that was shut against frost is blamed for the air that it kept ou
   expect tab.texts(css(".moonjar .tip")) == ["Open the window wider."]
   tab.click("Finish week")
   expect tab.texts(css(".verdict"))[0] == "Moonjar: Stunted Open the window wider."
-  expect tab.texts(css(".diary .sugar b")) == ["36"]
+  expect tab.texts(css(".record .sugar b")) == ["36"]
 }
 
 test "a plant flowers in its ninth plump week, with a bell for each" {

@@ -246,7 +246,12 @@ test "a swipe that scrolls changes nothing else, wherever it starts and however 
   set_time_limit(120s)
   tab = on_a_phone(each(false, true))
   before = tab.screen()
-  for start in [".rhythm input", ".gauges", ".diary .weeks", ".care .segmented[aria-label=Shade]"] {
+  for start in [
+    ".rhythm input",
+    ".gauges",
+    ".record .weeks",
+    ".care .segmented[aria-label=Shade]",
+  ] {
     for path in scrolls {
       // The chart's cursor is at the far right, until an hour is picked.
       for share in (if start == ".rhythm input" { [0.5, 0.99] } else { [0.5] }) {

@@ -47,7 +47,7 @@ svg { display: block; width: 100% }
 .shadow { fill: #0004 }
 .selected { stroke: var(--primary); stroke-width: 2.5 }
 
-.breath {
+.drifting-carbon {
   fill: none;
   stroke: var(--carbon);
   stroke-width: 4;

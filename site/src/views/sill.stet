@@ -103,7 +103,7 @@ view Flowerpot(pot: Pot) {
     <path class="shine" d="M-47 30 L-38 74 l9 4 L-35 34Z"/>
     <path class="clay rim" d="M-60 0 v13 A60 24 0 0 0 60 13 V0 A60 24 0 0 0 -60 0Z"/>
     <ellipse class="soil" rx="54" ry="20"/>
-    if pot.recent.last() is some(latest) and latest.pores.is_open { <Breath/> }
+    if pot.recent.last() is some(latest) and latest.pores.is_open { <DriftingCarbon/> }
   </InPot>
 }
 
@@ -119,9 +119,9 @@ view Crown(kind: Kind, growths: List<Growth>, bells: Int) {
 }
 
 // Specks of carbon that drift in to a plant while its pores are open.
-view Breath() {
+view DriftingCarbon() {
   <path
-    class="breath"
+    class="drifting-carbon"
     d="M-95 -95 Q-45 -85 -32 -38 M-35 -135 Q-5 -95 -8 -48 M45 -130 Q10 -100 14 -46 M95 -85 Q55 -80 38 -34"
   />
 }

@@ -34,8 +34,8 @@ test "a rosette gains five leaves a week, which show how the week went" {
 
 test "carbon drifts to the plants only while their pores are open" {
   tab = open_tab("/")
-  expect tab.count(css(".sill .breath")) == 4
+  expect tab.count(css(".sill .drifting-carbon")) == 4
   tab.click("To dawn")
   tab.click("To dusk")
-  expect tab.count(css(".sill .breath")) == 0
+  expect tab.count(css(".sill .drifting-carbon")) == 0
 }

@@ -17,7 +17,7 @@ fn out_of_date(tab: BrowserTab) -> List<Text> {
 test "a trial stops the clock, and shows the week that the record then gets" {
   tab = open_tab("/")
   expect text(tab, ".trials-left") == "8 trials left" and not tab.is_visible("Reopen trial")
-  real = text(tab, ".time, .labels, .diary")
+  real = text(tab, ".time, .labels, .record")
   tab.click("Try this week")
   wait(1m)
   expect text(tab, ".trial hgroup > *") == "How week 1 would end Tried from 22:00 on night 2."
@@ -25,7 +25,7 @@ test "a trial stops the clock, and shows the week that the record then gets" {
   expect tab.texts(css(".tippler .tip, .thimble .tip"))
     == ["Give it more shade.", "Give it more shade."]
   expect tab.count(css(".result .tip")) == 2 and text(tab, ".trials-left") == "7 trials left"
-  expect text(tab, ".time strong") == "22:00" and text(tab, ".time, .labels, .diary") == real
+  expect text(tab, ".time strong") == "22:00" and text(tab, ".time, .labels, .record") == real
 
   wanted: List<(Text, List<Text>)> = [
     ("moonjar", ["70", "0", "0", "15", "0 of 420"]),
@@ -38,7 +38,7 @@ test "a trial stops the clock, and shows the week that the record then gets" {
   expect tab.count(css(".result")) == 0 and not tab.is_visible("Reopen trial")
   for (plant, tallies) in wanted {
     tab.click(css(".label.{plant}"))
-    expect tab.texts(css(".diary dd b")) == tallies
+    expect tab.texts(css(".record dd b")) == tallies
   }
 }
 
@@ -222,7 +222,7 @@ test "a breath marks one plant's result, and the next trial counts it while it's
   tab.press("b")
   expect out_of_date(tab).is_empty() and figures(tab, "moonjar") == tried
   tab.click("Finish week")
-  expect tab.texts(css(".diary dd b")) == tried
+  expect tab.texts(css(".record dd b")) == tried
 }
 
 test "an open trial comes into sight, and fits a phone, a tablet and a laptop" {

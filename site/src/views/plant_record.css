@@ -1,4 +1,4 @@
-.diary { display: grid; grid-template-columns: 18rem minmax(0, 1fr); grid-column: 1 / -1; align-items: center; gap: 1rem 1.75rem }
+.record { display: grid; grid-template-columns: 18rem minmax(0, 1fr); grid-column: 1 / -1; align-items: center; gap: 1rem 1.75rem }
 .from-above { width: 100%; max-width: 20rem; margin: auto; overflow: visible; will-change: transform }
 .from-above circle { fill: #0e1322; stroke: #2c3657; stroke-width: 2 }
 .pages { display: grid; gap: 0.7rem }
@@ -26,6 +26,6 @@ b { font-weight: 600; color: var(--carbon) }
 }
 
 @media (width < 46rem) {
-  .diary { grid-template-columns: minmax(0, 1fr) }
+  .record { grid-template-columns: minmax(0, 1fr) }
   .week { font-size: 0.7rem }
 }

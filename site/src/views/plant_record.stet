@@ -10,14 +10,14 @@ import ../rules/record { Week }
 import ./rosette { Rosette, Specimen }
 import ./tallies { Settings, Tallies }
 
-pub view Diary(plant: Plant) {
+pub view PlantRecord(plant: Plant) {
   live picked = game.picked_week
   live kind = plant.kind()
 
   // Until a week is picked, the note is about the latest.
   live noted = @picked else (plant.past_weeks.size - 1)
 
-  <section class="diary card" aria-labelledby="diary-title">
+  <section class="record card" aria-labelledby="record-title">
     <svg
       class="from-above"
       viewBox="-108 -108 216 216"
@@ -31,7 +31,7 @@ pub view Diary(plant: Plant) {
     </svg>
     <div class="pages">
       <hgroup>
-        <h2 id="diary-title">"{@kind.title}'s record"</h2>
+        <h2 id="record-title">"{@kind.title}'s record"</h2>
         <p class="progress">{progress(plant)}</p>
       </hgroup>
       <div class="weeks">

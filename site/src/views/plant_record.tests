@@ -80,10 +80,10 @@ test "the record says when flowering is out of reach" {
 
 test "a week's note has its five gauges, and the controls that it ended with" {
   tab = open_tab("/")
-  expect tab.count(css(".diary .tallies, .diary .settings")) == 0
+  expect tab.count(css(".record .tallies, .record .settings")) == 0
   tab.click(css(".label.tippler"))
   tab.click("Finish week")
-  expect tab.texts(css(".diary .tallies dt"))
+  expect tab.texts(css(".record .tallies dt"))
     == ["Sugar", "Burning light", "Thirsty hours", "Sodden hours", "Carbon by day"]
   first_week: List<Text> = [
     "42 needs 28",
@@ -92,23 +92,23 @@ test "a week's note has its five gauges, and the controls that it ended with" {
     "15 soggy at 100",
     "0 of 252 floppy at a third",
   ]
-  expect tab.texts(css(".diary .tallies dd")) == first_week
-  expect tab.texts(css(".diary .broken dt")) == ["Burning light"]
+  expect tab.texts(css(".record .tallies dd")) == first_week
+  expect tab.texts(css(".record .broken dt")) == ["Burning light"]
 
   // The limit is 60% of the way along each bar.
   for i, percent in [90, 100, 0, 9, 0] {
-    style = tab.attribute(css(".diary .tallies > :nth-child({i + 1})"), "style") else ""
+    style = tab.attribute(css(".record .tallies > :nth-child({i + 1})"), "style") else ""
     expect style.contains("--filled: {percent}%")
   }
 
   tab.click("4 times")
   tab.click("Finish week")
   tab.click("Linen")
-  expect tab.texts(css(".diary .tallies b"))[3..] == ["80", "314 of 422"]
+  expect tab.texts(css(".record .tallies b"))[3..] == ["80", "314 of 422"]
   expect text(tab, ".settings") == "It ended with watering 4 times, shade None, window Ajar."
 
   tab.click(css(".week:nth-of-type(1)"))
-  expect tab.texts(css(".diary .tallies dd")) == first_week
+  expect tab.texts(css(".record .tallies dd")) == first_week
   expect text(tab, ".settings") == "It ended with watering Once, shade None, window Ajar."
 }
 
