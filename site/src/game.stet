@@ -8,7 +8,8 @@ import ./rules/air { Shade, Vent }
 import ./rules/calendar
 import ./rules/garden { Attempt, Forecast, Garden, first_forecast, shuffled_forecast }
 import ./rules/kinds { Kind }
-import ./rules/pot { Care, Watering }
+import ./rules/pot { Care }
+import ./rules/watering { Watering }
 
 part game/clock, game/looking
 

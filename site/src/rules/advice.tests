@@ -2,8 +2,9 @@ import random
 import ./air { Weather }
 import ./garden { Garden, shuffled_forecast }
 import ./garden_helpers { garden_at, steady_season }
-import ./pot { Care, Watering }
+import ./pot { Care }
 import ./record { Controls }
+import ./watering { Watering }
 
 test "scorching is blamed on the sun only if the store was being filled" {
   expect remedy(Week { glare: 50, cold_hours: 11 }, :moonjar) == :more_shade

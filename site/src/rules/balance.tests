@@ -4,8 +4,9 @@ import ./calendar
 import ./garden { Forecast, Garden, first_forecast, shuffled_forecast }
 import ./garden_helpers { finish_weeks, steady_season }
 import ./kinds { Kind }
-import ./pot { Care, Watering }
+import ./pot { Care }
 import ./record { Growth }
+import ./watering { Watering }
 
 // How a week would go for one plant. A plump week is best, and then a middling reserve.
 fn rating(garden: Garden, kind: Kind, care: Care) -> Int {

@@ -9,7 +9,8 @@ import ./garden_helpers { Period, Step, finish_weeks, garden_at, short_wait, tak
 import ./kinds { Kind }
 import ./plant { Reading }
 import ./pores { Pores }
-import ./pot { Care, Watering }
+import ./pot { Care }
+import ./watering { Watering }
 
 fn latest(garden: Garden, kind: Kind) -> Reading {
   garden.pot(kind).recent.last() else panic("no hour has passed")

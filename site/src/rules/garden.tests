@@ -1,6 +1,6 @@
 import ./garden_helpers { Period, finish_weeks, garden_at, steady_season }
-import ./pot { Watering }
 import ./record { Controls }
+import ./watering { Watering }
 
 test "the can comes round at dusk on the nights that were chosen" {
   for (watering, wanted) in [

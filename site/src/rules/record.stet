@@ -2,7 +2,7 @@
 import json { Json }
 import ./air { Shade, Vent }
 import ./kinds { Kind }
-import ./pot { Watering }
+import ./watering { Watering }
 
 pub table Growth | title: Str {
   plump          | "Plump"

@@ -3,8 +3,8 @@ import icons { Icon }
 import ../game
 import ../rules/air { Shade, Vent }
 import ../rules/garden { Breath }
-import ../rules/pot { Watering }
 import ../rules/water { Water }
+import ../rules/watering { Watering }
 import ./choice { Choice }
 
 pub view CarePanel() {
