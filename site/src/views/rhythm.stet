@@ -12,8 +12,13 @@ const plot_width = 480
 // The plot runs from 0 at the top, for a full store or a full reserve, down to this.
 const plot_height = 90
 
-// How many pixels a finger can stray before Chromium decides whether it's scrolling the page.
-const wobble = 15.0
+// Below the plot come a row for open pores, a row for sugar, and the names of the times. The cursor
+// reaches past the first two sugars of an hour.
+const pores_top = 95
+const first_sugar_middle = 107
+const cursor_height = 117
+const tick_baseline = 132
+const picture_height = 134
 
 // The plot has so many columns of an hour each, and the last is for the hour before `end`.
 data Axis { columns: Int, end: Int }
@@ -73,10 +78,8 @@ pub view TrialRhythm(kind: Kind, hours: List<Reading>, first_hour: Int, place: I
   </Chart>
 }
 
-// What a finger or a pen is doing. Until it has gone sideways, it may be starting a scroll.
-type Touch = lifted | landed(x: F64, y: F64) | dragging
-
-// Its handlers are sent the column under the pointer.
+// Its handlers are sent the column under the pointer. Its child is a slider, which lies unseen over
+// the plot, so that the mouse, a tap and the keys all work as usual.
 view Chart(
   title: Str,
   kind: Kind,
@@ -87,6 +90,21 @@ view Chart(
   on.drag_to: Int,
   on.hover: Int,
 ) {
+  <PointerTracker axis={axis} on.drag_to={on.drag_to(value)} on.hover={on.hover(value)}>
+    <Plot title={title} kind={kind} hours={hours} axis={axis} shown={shown}/>
+    children()
+  </PointerTracker>
+  <Legend kind={kind}/>
+}
+
+// How many pixels a finger can stray before Chromium decides whether it's scrolling the page.
+const wobble = 15.0
+
+// What a finger or a pen is doing. Until it has gone sideways, it may be starting a scroll.
+type Touch = lifted | landed(x: F64, y: F64) | dragging
+
+// Tells a drag across its children from a scroll, and from a pointer that's only passing over.
+view PointerTracker(axis: Axis, children: view(), on.drag_to: Int, on.hover: Int) {
   var touch = Touch.lifted
 
   fn follow(pointer: PointerEvent) {
@@ -106,44 +124,36 @@ view Chart(
     on.pointerup={@touch = :lifted}
     on.pointercancel={@touch = :lifted}
   >
-    <svg
-      viewBox="0 0 {plot_width} 134"
-      role="img"
-      aria-label="{title} of {kind.title}'s store, water and pores"
-    >
-      <rect class="plot" width={plot_width} height={plot_height}/>
-      for i, reading in hours key i {
-        hour = axis.end - hours.size + i
-        <g transform="translate({axis.left_of(hour)} 0)">
-          <HourColumn kind={kind} reading={reading} width={axis.hour_width()}/>
-          if tick(axis, hour) is some(name) { <text class="tick" y="132">{name}</text> }
-        </g>
-      }
-      <path class="threshold thirst" d={level_line(thirst)}/>
-      if kind.plenty is some(plenty) { <path class="threshold plenty" d={level_line(plenty)}/> }
-      <polyline class="reserve" points={water_line(axis, hours)}/>
-      <rect
-        class="cursor"
-        x={axis.left_of(shown)}
-        y="0.5"
-        width={axis.hour_width()}
-        height="117"
-        rx="2"
-      />
-    </svg>
-
-    // A slider lies unseen over the plot, so that the mouse, a tap and the keys all work as usual.
     children()
   </div>
-  <ul class="legend">
-    <li class="of-carbon">"Acid store"</li>
-    <li class="of-water">"Water"</li>
-    <li class="open">"Pores open"</li>
-    <li class="made">"Sugar made"</li>
-    <li class="glare">"Burning"</li>
-    <li class="line thirst">"Thirsty below here"</li>
-    if kind.plenty is not none { <li class="line plenty">"Day breathing above here"</li> }
-  </ul>
+}
+
+view Plot(title: Str, kind: Kind, hours: List<Reading>, axis: Axis, shown: Int) {
+  <svg
+    viewBox="0 0 {plot_width} {picture_height}"
+    role="img"
+    aria-label="{title} of {kind.title}'s store, water and pores"
+  >
+    <rect class="plot" width={plot_width} height={plot_height}/>
+    for i, reading in hours key i {
+      hour = axis.end - hours.size + i
+      <g transform="translate({axis.left_of(hour)} 0)">
+        <HourColumn kind={kind} reading={reading} width={axis.hour_width()}/>
+        if tick(axis, hour) is some(name) { <text class="tick" y={tick_baseline}>{name}</text> }
+      </g>
+    }
+    <path class="threshold thirst" d={level_line(thirst)}/>
+    if kind.plenty is some(plenty) { <path class="threshold plenty" d={level_line(plenty)}/> }
+    <polyline class="reserve" points={water_line(axis, hours)}/>
+    <rect
+      class="cursor"
+      x={axis.left_of(shown)}
+      y="0.5"
+      width={axis.hour_width()}
+      height={cursor_height}
+      rx="2"
+    />
+  </svg>
 }
 
 view HourColumn(kind: Kind, reading: Reading, width: F64) {
@@ -162,14 +172,21 @@ view HourColumn(kind: Kind, reading: Reading, width: F64) {
     width={0.8 * width}
     height={@height}
   />
-  if reading.pores.is_open { <rect class="open" y="95" width={width} height="6"/> }
+  if reading.pores.is_open {
+    <rect class="open" y={pores_top} width={width} height="6"/>
+  }
   for i in 0..reading.harvest.sugar {
-    <circle class="made" cx={width / 2.0} cy={107 + 6 * i} r={min(width / 2.0, 2.6)}/>
+    <circle
+      class="made"
+      cx={width / 2.0}
+      cy={first_sugar_middle + 6 * i}
+      r={min(width / 2.0, 2.6)}
+    />
   }
 }
 
-// Over two days, there's only room to name the nights. A label too near the right-hand edge would
-// be cut off.
+// A chart of two days or less names each dusk and dawn, and a longer one only has room to name the
+// nights. A label too near the right-hand edge would be cut off.
 fn tick(axis: Axis, hour: Int) -> Text? {
   if hour % calendar.hours_a_night != 0 or axis.left_of(hour) > F64(plot_width - 40) { return none }
   is_dusk = calendar.is_night(hour)
@@ -192,4 +209,16 @@ fn water_line(axis: Axis, hours: [Reading]) -> Text {
       "{x},{y.to_fixed(1)}"
     })
     .join(" ")
+}
+
+view Legend(kind: Kind) {
+  <ul class="legend">
+    <li class="of-carbon">"Acid store"</li>
+    <li class="of-water">"Water"</li>
+    <li class="open">"Pores open"</li>
+    <li class="made">"Sugar made"</li>
+    <li class="glare">"Burning"</li>
+    <li class="line thirst">"Thirsty below here"</li>
+    if kind.plenty is not none { <li class="line plenty">"Day breathing above here"</li> }
+  </ul>
 }
