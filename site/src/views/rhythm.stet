@@ -6,6 +6,7 @@ import ../rules/kinds { Kind }
 import ../rules/plant { Reading }
 import ../rules/pores { full_reserve, thirst }
 import ../rules/pot { hours_remembered }
+import ./touch { Touch }
 
 const plot_width = 480
 
@@ -78,8 +79,8 @@ pub view TrialRhythm(kind: Kind, hours: List<Reading>, first_hour: Int, place: I
   </Chart>
 }
 
-// Its handlers are sent the column under the pointer. Its child is a slider, which lies unseen over
-// the plot, so that the mouse, a tap and the keys all work as usual.
+// The plot and its legend. Its handlers are sent the column under the pointer. Its child is a
+// slider, which lies unseen over the plot, so that the mouse, a tap and the keys all work as usual.
 view Chart(
   title: Str,
   kind: Kind,
@@ -90,28 +91,10 @@ view Chart(
   on.drag_to: Int,
   on.hover: Int,
 ) {
-  <PointerTracker axis={axis} on.drag_to={on.drag_to(value)} on.hover={on.hover(value)}>
-    <Plot title={title} kind={kind} hours={hours} axis={axis} shown={shown}/>
-    children()
-  </PointerTracker>
-  <Legend kind={kind}/>
-}
-
-// How many pixels a finger can stray before Chromium decides whether it's scrolling the page.
-const wobble = 15.0
-
-// What a finger or a pen is doing. Until it has gone sideways, it may be starting a scroll.
-type Touch = lifted | landed(x: F64, y: F64) | dragging
-
-// Tells a drag across its children from a scroll, and from a pointer that's only passing over.
-view PointerTracker(axis: Axis, children: view(), on.drag_to: Int, on.hover: Int) {
   var touch = Touch.lifted
 
   fn follow(pointer: PointerEvent) {
-    if @touch is :landed(x, y) and (pointer.x - x).abs() > max(wobble, (pointer.y - y).abs()) {
-      @touch = :dragging
-    }
-
+    @touch.move(pointer)
     if @touch is :dragging { on.drag_to(axis.column_under(pointer)) }
     if @touch is :lifted and not pointer.touch { on.hover(axis.column_under(pointer)) }
   }
@@ -119,41 +102,39 @@ view PointerTracker(axis: Axis, children: view(), on.drag_to: Int, on.hover: Int
   <div
     class="rhythm"
     style.--columns={axis.columns}
-    on.pointerdown={if event.touch or event.pen { @touch = :landed(event.x, event.y) }}
+    on.pointerdown={@touch.press(event)}
     on.pointermove={follow(event)}
     on.pointerup={@touch = :lifted}
     on.pointercancel={@touch = :lifted}
   >
+    <svg
+      viewBox="0 0 {plot_width} {picture_height}"
+      role="img"
+      aria-label="{title} of {kind.title}'s store, water and pores"
+    >
+      <rect class="plot" width={plot_width} height={plot_height}/>
+      for i, reading in hours key i {
+        hour = axis.end - hours.size + i
+        <g transform="translate({axis.left_of(hour)} 0)">
+          <HourColumn kind={kind} reading={reading} width={axis.hour_width()}/>
+          if tick(axis, hour) is some(name) { <text class="tick" y={tick_baseline}>{name}</text> }
+        </g>
+      }
+      <path class="threshold thirst" d={level_line(thirst)}/>
+      if kind.plenty is some(plenty) { <path class="threshold plenty" d={level_line(plenty)}/> }
+      <polyline class="reserve" points={water_line(axis, hours)}/>
+      <rect
+        class="cursor"
+        x={axis.left_of(shown)}
+        y="0.5"
+        width={axis.hour_width()}
+        height={cursor_height}
+        rx="2"
+      />
+    </svg>
     children()
   </div>
-}
-
-view Plot(title: Str, kind: Kind, hours: List<Reading>, axis: Axis, shown: Int) {
-  <svg
-    viewBox="0 0 {plot_width} {picture_height}"
-    role="img"
-    aria-label="{title} of {kind.title}'s store, water and pores"
-  >
-    <rect class="plot" width={plot_width} height={plot_height}/>
-    for i, reading in hours key i {
-      hour = axis.end - hours.size + i
-      <g transform="translate({axis.left_of(hour)} 0)">
-        <HourColumn kind={kind} reading={reading} width={axis.hour_width()}/>
-        if tick(axis, hour) is some(name) { <text class="tick" y={tick_baseline}>{name}</text> }
-      </g>
-    }
-    <path class="threshold thirst" d={level_line(thirst)}/>
-    if kind.plenty is some(plenty) { <path class="threshold plenty" d={level_line(plenty)}/> }
-    <polyline class="reserve" points={water_line(axis, hours)}/>
-    <rect
-      class="cursor"
-      x={axis.left_of(shown)}
-      y="0.5"
-      width={axis.hour_width()}
-      height={cursor_height}
-      rx="2"
-    />
-  </svg>
+  <Legend kind={kind}/>
 }
 
 view HourColumn(kind: Kind, reading: Reading, width: F64) {
